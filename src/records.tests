@@ -1,0 +1,77 @@
+import tasks
+import ./helpers { tenths }
+
+test "columns are found by name, and others are ignored" {
+  expect read_words("\u{feff}Word, End ,score,START\r\n\" Oui,\",2,0.9,1.5\r\n\r\n,,,\r\nᐃᓄᒃ,2,,2")
+    == [
+      Word { span: tenths(15, 20), text: "Oui,", line: 2 },
+      Word { span: tenths(20, 20), text: "ᐃᓄᒃ", line: 5 },
+    ]
+}
+
+test "cells may be separated by commas, tabs or semicolons" {
+  text = each(
+    "start,end,speaker\n0.5,1:00,Thérèse\n",
+    "start\tend\tspeaker\n0.5\t60\tThérèse\n",
+    "start;end;speaker\n0,5;60,0;Thérèse\n",
+  )
+  expect read_segments(text) == [Segment { span: tenths(5, 600), speaker: "Thérèse" }]
+}
+
+test "a passage has a length and a real date" {
+  until = time.Date { year: 2040, month: 2, day: 29 }
+  expect read_passages("start,end,until\n1,2,2040-02-29\n")
+    == [Passage { span: tenths(10, 20), until, line: 2 }]
+  expect read_passages("start,end,until\n").is_empty()
+  expect read_passages(
+    "start,end,until\n1,2,{each("2041-02-29", "01/02/2040", "2040")}\n"
+  ) fails Invalid { line: 2, message: "until must be a date, such as 2040-12-31" }
+  expect read_passages("start,end,until\n1,1,2040-01-01\n") fails Invalid {
+    line: 2,
+    message: "end must be after start",
+  }
+}
+
+test "an empty file, or another of the three, isn't taken to mean that nothing is closed" {
+  expect read_passages(each("", "1,2,2040-01-01\n", "start,end,word\n1,2,yes\n")) fails Invalid {
+    line: 1,
+    message: "the header must name the columns start, end and until",
+  }
+}
+
+test "a bad row is refused with its line" {
+  (row, message) = each(
+    ("2,1,a", "end is before start"),
+    ("-1,1,a", "start must be a time, such as 83.25 or 1:23.25"),
+    ("1,\"1,500\",a", "end must be a time, such as 83.25 or 1:23.25"),
+    (",1,a", "start is blank"),
+    ("1,2,\u{a0}", "word is blank"),
+    ("1,2,a\u{1b}[2J", "word has a control character"),
+  )
+  expect read_words("start,end,word\n0,1,fine\n{row}\n") fails Invalid { line: 3, message }
+  expect read_words("start,end,word\n0,1,fine\n1,2,well,\n") fails Invalid { line: 3, .. }
+}
+
+test "stray quotes can't swallow rows" {
+  message = "a quoted cell runs past the end of the line"
+  expect read_words("start,end,word\n0,1,\"Go\n1,2,home\"\n") fails Invalid { line: 2, message }
+  expect read_passages(
+    "start,end,until,note\n0,1,2040-01-01,\"a\n5,6,2040-01-01,b\"\n"
+  ) fails Invalid { line: 2, message }
+  expect read_passages("start,end,until,\"note\n5,6,2040-01-01,b\"\n") fails Invalid {
+    line: 1,
+    message,
+  }
+}
+
+test "a damaged file is read or refused, with no panic or hang" (position: u8, new_byte: u8?) {
+  var input = copy "start,end,until,note\n0.5,1:02:03.5,2040-01-01,\"a, b\"\n".bytes
+  index = Int(position) % input.size
+  if new_byte is some(byte) { input[index] = byte } else { input.truncate(index) }
+  text = input.utf8_lossy()
+  count = tasks.isolated(
+    limits: tasks.Limits { cpu: :total(1s), memory: 1 << 28 },
+    () => (read_passages(text) catch Invalid(_) { [] }).size,
+  )
+  expect count <= 1
+}
