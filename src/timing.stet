@@ -15,6 +15,13 @@ pub fn Span.overlap(self, other: Span) -> Time {
   max(min(@end, other.end) - max(@start, other.start), 0)
 }
 
+// Returns how much of a word this span holds. Recognizers give some words no length, and those
+// would overlap nothing. So such a word counts as one nanosecond in a span that it's in or touches.
+pub fn Span.share_of(self, word: Span) -> Time {
+  if word.start < word.end { return @overlap(word) }
+  if @start <= word.start <= @end { 1 } else { 0 }
+}
+
 // Reads seconds (83.25), minutes and seconds (1:23.25), or all three (0:01:23.25).
 pub fn parse(text: Str) -> Time? {
   (clock, decimals) = text.cut('.')
