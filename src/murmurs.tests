@@ -1,0 +1,15 @@
+test "a murmur is recognized however it's written" {
+  murmur = each("Mm-hmm.", "mmmm", "UH-HUH", "Oui,", "d’accord", "[laughs]", "Oh, I see.", "!")
+  expect Vocabulary.new([]).has(murmur)
+}
+
+test "words that say something aren't murmurs" {
+  expect not Vocabulary.new([]).has(each("No.", "Where?", "1952", "Oh, Winnipeg", "ᐄ"))
+}
+
+test "a project can add its own murmurs" { expect Vocabulary.new(["ᐄ", "ēhē"]).has("Ēhē. ᐄ") }
+
+test "a question asks for an answer, unless it's a tag" {
+  expect asks_for_answer(each("there?", "there?\"", "?", "là ? »"))
+  expect not asks_for_answer(each("there.", "eh?", "hein ?", "know?", "t?ka"))
+}
