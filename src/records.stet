@@ -11,7 +11,7 @@ pub data Word { span: Span, text: Text, line: Int }
 pub data Segment { span: Span, speaker: Text }
 
 // A passage that the narrator asked to keep closed.
-pub data Passage { span: Span, until: time.Date, line: Int }
+pub data Passage { span: Span, until: time.Date, line: Int } where span.start < span.end
 
 // The message never quotes a cell, which might hold a closed word.
 pub data Invalid { line: Int, message: Text }
