@@ -1,0 +1,107 @@
+// Lays out the two transcripts and the list of uncertain words.
+import csv
+import time
+import ./access { Block }
+import ./attribution { Spoken, Voice }
+import ./records { Passage }
+import ./timing
+import ./turns { Turn }
+
+// A silence this long starts a new paragraph within a turn.
+const paragraph_pause = 3 * timing.second
+
+pub fn archival(all_turns: [Turn], closed: [Passage], day: time.Date) -> Text {
+  var page = "ARCHIVAL TRANSCRIPT, as of {day}\n"
+  if not closed.is_empty() {
+    page.add("Not for the public. Words in \{braces} are closed.\n")
+  }
+
+  for passage in closed { page.add("{notice(passage)}\n") }
+  for turn in all_turns { add_turn(edit page, turn, closed) }
+  page
+}
+
+pub fn public(blocks: [Block], day: time.Date) -> Text {
+  var page = "PUBLIC TRANSCRIPT, as of {day}\n"
+  for block in blocks {
+    match block {
+      :turn(turn) => add_turn(edit page, turn, [])
+      :gap(passage) => page.add("\n{notice(passage)}\n")
+    }
+  }
+
+  page
+}
+
+// Closed words are masked here too, so that the archival transcript is the only file to hold them.
+pub fn uncertain_list(words: [Spoken], closed: [Passage]) -> Text {
+  var writer = csv.Writer.for_people(',', line_ending: :lf)
+  writer.write_row(["line", "start", "end", "word", "reason", "speakers"])
+  for spoken in words {
+    :uncertain(names) = spoken.voice else continue
+    word = spoken.word
+    writer.write_row([
+      "{word.line}",
+      timing.exact(word.span.start),
+      timing.exact(word.span.end),
+      if access.is_hidden(word.span, closed) { "[closed]" } else { word.text },
+      if names.is_empty() { "no speaker" } else { "tie" },
+      names.join(" or "),
+    ])
+  }
+
+  // Without the byte-order mark, Excel garbles accents and syllabics.
+  "\u{feff}{writer.take_text()}"
+}
+
+fn notice(passage: Passage) -> Text {
+  times = "{timing.exact(passage.span.start)} to {timing.exact(passage.span.end)}"
+  "[Passage from {times} closed through {passage.until}]"
+}
+
+fn label(voice: Voice) -> Text {
+  match voice {
+    :certain(name) => name
+    :uncertain(names) if names.is_empty() => "Uncertain (no speaker)"
+    :uncertain(names) => "Uncertain ({names.join(" or ")})"
+  }
+}
+
+fn add_turn(edit page: Text, turn: Turn, closed: [Passage]) {
+  for paragraph in paragraphs(turn) {
+    page.add("\n[{timing.clock(paragraph[0].word.span.start)}] {label(turn.voice)}:")
+    for run in paragraph.chunks_by(spoken => spoken.voice) {
+      voice = run[0].voice
+      text = with_braces(run, closed)
+      page.add(if voice == turn.voice { " {text}" } else { " [{label(voice)}: {text}]" })
+    }
+
+    page.add("\n")
+  }
+}
+
+// A paragraph never begins with an aside.
+fn paragraphs(turn: Turn) -> List<[Spoken]> {
+  var found = List<[Spoken]>(), start = 0, quiet_since = 0
+  for index, spoken in turn.words {
+    silence = spoken.word.span.start - quiet_since
+    if index > 0 and silence >= paragraph_pause and spoken.voice == turn.voice {
+      found.push(turn.words[start..index])
+      start = index
+    }
+
+    quiet_since = max(quiet_since, spoken.word.span.end)
+  }
+
+  found.push(turn.words[start..])
+  found
+}
+
+fn with_braces(words: [Spoken], closed: [Passage]) -> Text {
+  pieces = words.chunks_by(spoken => access.is_hidden(spoken.word.span, closed)).map(piece => {
+    text = piece.map(spoken => spoken.word.text).join(" ")
+    if access.is_hidden(piece[0].word.span, closed) { "\{{text}}" } else { text }
+  })
+
+  pieces.join(" ")
+}

@@ -1,0 +1,67 @@
+import ./helpers { script, tenths }
+import ./murmurs
+import ./records { Word }
+
+const day = time.Date { year: 2030, month: 1, day: 2 }
+
+fn rules() -> turns.Rules {
+  turns.Rules { brief: 2 * timing.second, murmurs: murmurs.Vocabulary.new([]) }
+}
+
+fn story() -> List<Spoken> {
+  script("A: We left | B: mm | A: with | ?: Rose | A: at dawn. | B: Why?")
+}
+
+fn closed() -> List<Passage> { [Passage { span: tenths(15, 25), until: day, line: 2 }] }
+
+test "the archival transcript marks asides, uncertain words and closed words" {
+  expect archival(turns.assemble(story(), rules()), closed(), day) == """
+    ARCHIVAL TRANSCRIPT, as of 2030-01-02
+    Not for the public. Words in \{braces} are closed.
+    [Passage from 00:00:01.500 to 00:00:02.500 closed through 2030-01-02]
+
+    [00:00:00] A: We left [B: mm] \{with} [Uncertain (A or B): \{Rose}] at dawn.
+
+    [00:00:03] B: Why?
+
+    """
+}
+
+test "the public transcript marks the gap" {
+  expect public(access.public_blocks(story(), closed(), day, rules()), day) == """
+    PUBLIC TRANSCRIPT, as of 2030-01-02
+
+    [00:00:00] A: We left
+
+    [00:00:01] B: mm
+
+    [Passage from 00:00:01.500 to 00:00:02.500 closed through 2030-01-02]
+
+    [00:00:02] A: at dawn.
+
+    [00:00:03] B: Why?
+
+    """
+}
+
+test "three seconds of silence start a paragraph" {
+  var words = script("A: one two three")
+  words[1].word.span = tenths(34, 40)
+  words[2].word.span = tenths(70, 75)
+  expect archival(turns.assemble(words, rules()), [], day)
+    == "ARCHIVAL TRANSCRIPT, as of 2030-01-02\n\n[00:00:00] A: one two\n\n[00:00:07] A: three\n"
+}
+
+test "the list has each uncertain word, but no closed word and no formula" {
+  stray = Spoken {
+    word: Word { span: tenths(50, 51), text: "=a,b", line: 10 },
+    voice: :uncertain([]),
+  }
+
+  expect uncertain_list(story() + [stray], closed()) == """
+    \u{feff}line,start,end,word,reason,speakers
+    "6","00:00:02.000","00:00:02.500","[closed]","tie","A or B"
+    "10","00:00:05.000","00:00:05.100","'=a,b","no speaker",""
+
+    """
+}
