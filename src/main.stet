@@ -83,6 +83,29 @@ fn save(path: Path, contents: fn(Output) -> Text) {
   for output in Output.all { folder.save(output.file, contents(output), output.mode) }
 }
 
+// Points out what's valid, but may be a slip that has published a closed passage.
+fn warn_of_slips(
+  file: cli.File,
+  passages: [records.Passage],
+  words: [records.Word],
+  day: time.Date,
+) {
+  // A run that's given its day needs no time zone, and UTC is near enough for a warning.
+  now = today() catch _ { time.date(Clock.now()) }
+  for passage in passages {
+    place = "turns: warning: {file.text()}, line {passage.line}"
+    if day <= passage.until {
+      if not words.any(word => access.is_hidden(word.span, [passage])) {
+        io.print_error("{place}: this passage holds no words, so check its times")
+      }
+    } else if now <= passage.until {
+      io.print_error(
+        "{place}: public.txt shows this passage, which is closed through {passage.until}"
+      )
+    }
+  }
+}
+
 fn run(options: Options) {
   words = read_records(options.words, records.read_words)
   segments = read_records(options.speakers, records.read_segments)
@@ -104,6 +127,7 @@ fn run(options: Options) {
     fail Failure.write_failed("{e.unquoted()}, so the output may be incomplete or out of date")
   }
 
+  warn_of_slips(options.closed, passages, words, day)
   uncertain = spoken.count(each => each.voice is :uncertain(_))
   hidden = words.count(word => access.is_hidden(word.span, closed))
   Console.print(

@@ -74,6 +74,27 @@ test "the day is today where the user is, unless it's given" with scenarios {
   })
 }
 
+test "a day in the future gets a warning if it opens a passage" with scenarios {
+  with_example(() => {
+    expect run_command("{command} --as-of 2045-12-31").stderr == ""
+    expect run_command("{command} --as-of 2046-01-01") == CommandResult {
+      stdout: "36 words: 1 uncertain, 0 closed as of 2046-01-01\n",
+      stderr: "turns: warning: closed, line 2: public.txt shows this passage, which is closed "
+        + "through 2045-12-31\n",
+    }
+  })
+}
+
+test "a passage that closes nothing gets a warning" with scenarios {
+  with_example(() => {
+    write_file("closed", "start,end,until\n0,1,1999-12-31\n9000,11500,2045-12-31\n")
+    expect run_command("{command} --as-of 2020-01-07") == CommandResult {
+      stdout: "36 words: 1 uncertain, 0 closed as of 2020-01-07\n",
+      stderr: "turns: warning: closed, line 3: this passage holds no words, so check its times\n",
+    }
+  })
+}
+
 test "options change what counts as a brief murmur" with scenarios {
   with_example(() => {
     expect run_command("{command} --brief 399ms").exit_code == 0
