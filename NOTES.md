@@ -13,3 +13,18 @@
 4. A word goes to the speaker who overlaps it most. When two fit equally well, or nobody fits, it's marked uncertain and listed, and never guessed.
 5. A brief murmur doesn't chop up a story, and is never put in the storyteller's mouth.
 6. A row that can't be understood stops the run before anything is written. It's never skipped.
+
+## Other rules
+- Times are rounded to the nearest nanosecond, and a tie is an exact tie at that precision.
+- A word that ends just as a closed passage starts, or starts as it ends, doesn't overlap it.
+- A word with no length is an instant. It's closed if it's in or on the edge of a closed passage, and it fits every speaker whose record it's in or on the edge of.
+- Words that start together keep their order in the file.
+- A speaker's records are added up over a word, and time that two of them share counts once. Names are compared exactly, after trimming spaces.
+- A murmur is a run of words that are all in src/murmurs.stet's lists or given by `--murmur`, ignoring case, punctuation and repeated letters. Its length is the sum of its words' lengths.
+- A murmur right after a question mark is an answer, and gets a turn. That doesn't apply after "eh?", "hein?", "know?" or "right?".
+- Three seconds of silence start a new paragraph, with the speaker's name again.
+- A gap in the public transcript ends a turn. Each closed passage gets its own notice, even if it overlaps another.
+- A row is refused if a needed cell is blank or has a control character, if any cell holds a line break, or if it ends before it starts. So is a closed passage with no length. A row whose cells are all blank is ignored.
+- A run warns, and still succeeds, if a closed passage holds no words, or if a future `--as-of` opens a passage that's closed today.
+- A new archival.txt or uncertain.csv can be read only by its owner. A file that's replaced keeps its permissions.
+- No output replaces an input or is written through a link. Each file is replaced whole, public.txt first. A run that's cut short may leave the others out of date until it's run again.
