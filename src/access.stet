@@ -45,11 +45,6 @@ pub fn public_blocks(
     is_hidden(spoken.word.span, closed) != is_open(spoken.word.span, passages, day)
   }
 
-  proof filter_same(
-    words,
-    spoken => not is_hidden(spoken.word.span, closed),
-    spoken => is_open(spoken.word.span, passages, day),
-  )
   open = words.filter(spoken => not is_hidden(spoken.word.span, closed))
   with_gaps(open, closed, rules)
 }

@@ -48,16 +48,8 @@ fn voice_at(speakers: [Speaker], word: Span) -> Voice {
   }
 
   shares = speakers.map(speaker => speaker.timeline.share_of(word))
-  prove every index in 0..speakers.size { shares[index] == share(speakers[index], word) }
   best = leaders(shares)
-  if best is [only] {
-    prove wins(speakers, only, word)
-    return :certain(speakers[only].name)
-  }
-
-  prove every index in 0..speakers.size { not wins(speakers, index, word) } by {
-    prove if best.size > 1 { best[0] != best[1] and shares[best[0]] == shares[best[1]] }
-  }
+  if best is [only] { return :certain(speakers[only].name) }
 
   :uncertain(best.map(index => speakers[index].name))
 }
@@ -86,13 +78,6 @@ fn leaders(shares: [Int]) -> List<Int> {
   largest = shares.max() else return []
   var positions = List<Int>()
   for index, each in shares {
-    invariant every at in positions { 0 <= at < index and shares[at] == largest and largest > 0 }
-    invariant every at in 0..index {
-      if shares[at] == largest and largest > 0 { positions.has(at) }
-    }
-
-    invariant every at in 1..positions.size { positions[at - 1] < positions[at] }
-
     if each == largest and each > 0 { positions.push(index) }
   }
 

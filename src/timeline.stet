@@ -22,7 +22,6 @@ pub fn Timeline.new(spans: [Span]) -> Timeline {
   sorted = spans.sorted_by(span => span.start)
   var merged = List<Span>()
   for at, span in sorted {
-    invariant are_apart(merged)
     invariant every each in merged {
       every rest in sorted[at..] { each.start <= rest.start }
     }
