@@ -5,13 +5,14 @@
 2. **Who is the list of uncertain attributions for?** It's treated as a working paper for staff. In case it's passed around, it leaves out the text of closed words, though it still gives their times and possible speakers.
 3. **May the public know that a passage is closed?** The public transcript marks the gap with the passage's times and date. It doesn't say who spoke, or how many words.
 4. **What do the input files look like?** The spec doesn't say, so they're the CSV files that README.md describes.
+5. **Should a murmur be flagged when the storyteller's records overlap it most?** It isn't. The spec assigns words by overlap, so a listener's "mm-hmm" reads as the storyteller's if the speakers file misses it or covers less of it. Correcting the speakers file moves it.
 
 ## Rules that must always hold
 1. Every word appears exactly once in the archival transcript, in order of time.
 2. A word that overlaps a closed passage at all is absent from the public transcript.
 3. Every other word appears exactly once in the public transcript.
 4. A word goes to the speaker who overlaps it most. When two fit equally well, or nobody fits, it's marked uncertain and listed, and never guessed.
-5. A brief murmur doesn't chop up a story, and is never put in the storyteller's mouth.
+5. Brief murmurs and brief stretches of uncertain words, however many come in a row, don't end a turn if the same speaker says more than a brief murmur both before and after them. Nothing else stays inside another's turn. Staying there never changes whose a word is: rule 4 alone decides that, and a word that it doesn't give to the storyteller is shown in brackets with its own label. So a murmur is shown as the storyteller's own word exactly when the storyteller's records overlap it most.
 6. A row that can't be understood stops the run before anything is written. It's never skipped.
 
 ## Other rules

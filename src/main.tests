@@ -106,6 +106,23 @@ test "options change what counts as a brief murmur" with scenarios {
   })
 }
 
+test "a murmur is shown as the storyteller's only if her records overlap it most" with scenarios {
+  with_example(() => {
+    // The murmur lasts from 5.0 to 5.4.
+    (speaking, shown) = each(
+      ("2,9,Thérèse\n", "Mm-hmm."),
+      ("2,9,Thérèse\n5.001,5.4,Paul\n", "Mm-hmm."),
+      ("2,9,Thérèse\n5,5.4,Paul\n", "[Uncertain (Paul or Thérèse): Mm-hmm.]"),
+      ("2,5.399,Thérèse\n5,5.4,Paul\n5.4,9,Thérèse\n", "[Paul: Mm-hmm.]"),
+      ("2,5,Thérèse\n5.4,9,Thérèse\n", "[Uncertain (no speaker): Mm-hmm.]"),
+    )
+    write_file("speakers", "start,end,speaker\n{speaking}")
+    expect run_command(command).exit_code == 0
+    story = "] Thérèse: In Saint-Boniface, right by the river. {shown} We lost the house"
+    expect output("archival.txt").contains(story) and output("public.txt").contains(story)
+  })
+}
+
 test "a bad input stops the run before anything is written" with scenarios {
   with_example(() => {
     write_file("typo", "start,end,until\n9,11.5,2045-13-01\n")

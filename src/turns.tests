@@ -20,6 +20,12 @@ test "murmurs stay inside the story" {
   expect outline("A: We left. | B: Mm. | C: Oui. | A: Yeah. | B: Mm. | A: By boat.") == "A8"
 }
 
+test "no number of murmurs in a row chops up a story" {
+  pairs = each(3, 4, 50, 1000)
+  murmuring = "B: Mm. | ?: so | ".repeat(pairs)
+  expect outline("A: We left | {murmuring} A: at dawn.") == "A{4 + 2 * pairs}"
+}
+
 test "a murmur can be as long as the limit, and no longer" {
   expect outline("A: We | B: yes yes yes yes | A: left.") == "A6"
   expect outline("A: We | B: yes yes yes yes yes | A: left.") == "A1 B5 A1"
