@@ -33,8 +33,9 @@ fn key(word: Str) -> Text {
   kept
 }
 
-// Says whether a word ends a question. A tag, as in "It was cold, eh?", only invites a murmur.
-pub fn asks_for_answer(word: Str) -> Bool {
-  is_question = word.cut_last('?') is (_, some(after)) and key(after).is_empty()
-  is_question and key(word) is not "eh" | "hein" | "know" | "right"
+// Says whether a record ends a question. A tag, as in "It was cold, eh?", only invites a murmur.
+pub fn asks_for_answer(text: Str) -> Bool {
+  (question, some(after)) = text.cut_last('?') else return false
+  last_word = question.words().filter(word => not key(word).is_empty()).last() else ""
+  key(after).is_empty() and key(last_word) is not "eh" | "hein" | "know" | "right"
 }

@@ -13,3 +13,8 @@ test "a question asks for an answer, unless it's a tag" {
   expect asks_for_answer(each("there?", "there?\"", "?", "là ? »"))
   expect not asks_for_answer(each("there.", "eh?", "hein ?", "know?", "t?ka"))
 }
+
+test "in a record of several words, the last one says whether it's a tag" {
+  expect not asks_for_answer(each("you know?", "It was cold, eh?", "frette, hein ? »"))
+  expect asks_for_answer(each("Eh, did you go?", "right there ?"))
+}
