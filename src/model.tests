@@ -20,16 +20,31 @@ table Until | date: Str    | is_closed: Bool {
   later     | "2090-01-01" | true
 }
 
-data ModelWord { at: Stretch, is_murmur: Bool }
+// A word's text is its stem with the last letter repeated, so that no two words are spelled alike.
+table Kind | stem: Str | ending: Str | is_murmur: Bool | asks: Bool {
+  plain    | "so"      | ""          | false           | false
+  murmur   | "m"       | ""          | true            | false
+  question | "who"     | "?"         | false           | true
+  surprise | "really"  | "?"         | true            | true
+  tag      | "eh"      | "?"         | false           | false
+}
+
+data ModelWord { at: Stretch, kind: Kind }
 
 data Interview {
   words: List<ModelWord>,
   speaking: List<(Stretch, Person)>,
   closed: List<(Stretch, Until)>,
+  brief: Length,
 }
+
+// A word with all that the spec says of it. `names` are the speakers who fit it best.
+data Said { at: Stretch, kind: Kind, text: Text, line: Int, names: List<Text>, is_closed: Bool }
 
 // A word as a reader of a transcript sees it.
 data Seen { text: Text, label: Text, is_closed: Bool }
+
+fn Stretch.end(self) -> Int { @start + @length }
 
 fn Stretch.cells(self) -> Text { "{F64(@start) / 2.0},{F64(@start + @length) / 2.0}" }
 
@@ -44,33 +59,136 @@ fn ticks(word: Stretch) -> List<Int> { List.filled_by(max(word.length, 1), i => 
 fn Interview.passages(self) -> List<(Stretch, Until)> { @closed.filter(((at, _)) => at.length > 0) }
 
 fn Interview.text_of(self, index: Int) -> Text {
-  if @words[index].is_murmur { "m".repeat(index + 1) } else { "word{index}" }
+  kind = @words[index].kind
+  "{kind.stem}{kind.stem.last_bytes(1).repeat(index)}{kind.ending}"
 }
 
-fn Interview.label_of(self, word: Stretch) -> Text {
+fn Interview.best_fits(self, word: Stretch) -> List<Text> {
   fits = Person.all.map(person => ticks(word).count(tick => {
     @speaking.any(((at, who)) => who == person and at.holds(tick, word))
   }))
 
-  best = Person.all.filter(person => fits[Int(person)] == fits.max()).map(person => person.label)
-  if fits.sum() == 0 { return "Uncertain (no speaker)" }
-  if best.size == 1 { best[0] } else { "Uncertain ({best.join(" or ")})" }
+  if fits.sum() == 0 { return [] }
+  Person.all.filter(person => fits[Int(person)] == fits.max()).map(person => "{person.label}")
 }
 
-fn Interview.expected(self) -> List<Seen> {
-  var seen = List<Seen>()
+fn Interview.said(self) -> List<Said> {
+  var said = List<Said>()
   for start in 0..=14 {
     for index, word in @words {
       if word.at.start != start { continue }
-      is_closed = @passages().any(((at, until)) => {
-        until.is_closed and ticks(word.at).any(tick => at.holds(tick, word.at))
+      said.push(Said {
+        at: word.at,
+        kind: word.kind,
+        text: @text_of(index),
+        line: index + 2,
+        names: @best_fits(word.at),
+        is_closed: @passages().any(((at, until)) => {
+          until.is_closed and ticks(word.at).any(tick => at.holds(tick, word.at))
+        }),
       })
-
-      seen.push(Seen { text: @text_of(index), label: @label_of(word.at), is_closed })
     }
   }
 
-  seen
+  said
+}
+
+fn label(names: [Text]) -> Text {
+  if names.is_empty() { return "Uncertain (no speaker)" }
+  if names.size == 1 { names[0] } else { "Uncertain ({names.join(" or ")})" }
+}
+
+// Says whether a word is part of a brief murmur, or of a brief stretch of uncertain words.
+fn is_slight(words: [Said], index: Int, brief: Int) -> Bool {
+  names = words[index].names
+  var first = index, past = index
+  while first > 0 and words[first - 1].names == names { first -= 1 }
+  while past < words.size and words[past].names == names { past += 1 }
+
+  is_answer = first > 0 and words[first - 1].kind.asks
+  is_murmur = not is_answer and words[first..past].all(word => word.kind.is_murmur)
+  words[first..past].sum(word => word.at.length) <= brief and (names.size != 1 or is_murmur)
+}
+
+// Returns the label of the turn that each word is in.
+fn floors(words: [Said], brief: Int) -> List<Text> {
+  weighty = List.filled_by(words.size, i => i).filter(i => not is_slight(words, i, brief))
+  List.filled_by(words.size, index => {
+    before = weighty.last_where(i => i <= index) else return label(words[index].names)
+    after = weighty.first_where(i => i >= index) else return label(words[index].names)
+    is_one_story = words[before].names.size == 1 and words[before].names == words[after].names
+    label(words[if is_one_story { before } else { index }].names)
+  })
+}
+
+fn clock(tick: Int) -> Text {
+  "00:{(tick / 120).zero_pad(2)}:{(tick / 2 % 60).zero_pad(2)}"
+}
+
+fn exact(tick: Int) -> Text { "{clock(tick)}.{tick % 2 * 5}00" }
+
+// Lays out words that have no gap among them, one word at a time.
+fn paragraphs(words: [Said], brief: Int) -> Text {
+  floor = floors(words, brief)
+  var text = "", quiet_since = 0
+  for index, word in words {
+    is_new_turn = index == 0 or floor[index - 1] != floor[index]
+    is_aside = label(word.names) != floor[index]
+    if is_new_turn or (not is_aside and word.at.start - quiet_since >= 6) {
+      text.add("{if index > 0 { "\n" } else { "" }}\n[{clock(word.at.start)}] {floor[index]}:")
+    }
+
+    opens_aside = is_aside and words[index - 1].names != word.names
+    closes_aside = is_aside and words[index + 1].names != word.names
+    if opens_aside { text.add(" [{label(word.names)}:") }
+    text.add(if word.is_closed { " \{{word.text}}" } else { " {word.text}" })
+    if closes_aside { text.add("]") }
+    quiet_since = if is_new_turn { word.at.end() } else { max(quiet_since, word.at.end()) }
+  }
+
+  // Closed words that are side by side share one pair of braces.
+  if words.is_empty() { "" } else { "{text.replace("} \{", " ")}\n" }
+}
+
+// Returns where each closed passage starts, and its notice, in order of time.
+fn Interview.notices(self) -> List<(Int, Text)> {
+  closed = @passages().filter(((_, until)) => until.is_closed).sorted_by(((at, _)) => at.start)
+  closed.map(((at, until)) => {
+    times = "{exact(at.start)} to {exact(at.end())}"
+    (Int(at.start), "[Passage from {times} closed through {until.date}]\n")
+  })
+}
+
+fn Interview.archival(self, said: [Said]) -> Text {
+  notices = @notices().map(((_, notice)) => notice).join("")
+  warning = if notices.is_empty() {
+    ""
+  } else {
+    "Not for the public. Words in \{braces} are closed.\n"
+  }
+
+  "ARCHIVAL TRANSCRIPT, as of 2020-01-01\n{warning}{notices}{paragraphs(said, @brief)}"
+}
+
+fn Interview.public(self, said: [Said]) -> Text {
+  var text = "PUBLIC TRANSCRIPT, as of 2020-01-01\n", rest = said.filter(word => not word.is_closed)
+  for (start, notice) in @notices() {
+    text.add("{paragraphs(rest.filter(word => word.at.end() <= start), @brief)}\n{notice}")
+    rest.retain(word => word.at.end() > start)
+  }
+
+  text + paragraphs(rest, @brief)
+}
+
+fn uncertain_rows(said: [Said]) -> List<List<Text>> {
+  said.filter(word => word.names.size != 1).map(word => [
+    "{word.line}",
+    exact(word.at.start),
+    exact(word.at.end()),
+    if word.is_closed { "[closed]" } else { word.text },
+    if word.names.is_empty() { "no speaker" } else { "tie" },
+    word.names.join(" or "),
+  ])
 }
 
 fn Interview.write_files(self) {
@@ -108,38 +226,51 @@ fn read_back(transcript: Str) -> List<Seen> {
   seen
 }
 
-fn transcribe() {
-  expect run_command("words speakers closed --out out --as-of 2020-01-01").exit_code == 0
+// Runs the command, and returns what it printed.
+fn Interview.transcribe(self) -> Text {
+  outcome = run_command("words speakers closed -o out --as-of 2020-01-01 --brief {@brief * 500}ms")
+  expect outcome.exit_code == 0
+  outcome.stdout
 }
 
 fn output(name: Str) -> Text { read_file("out/{name}") else panic("the file was written") }
 
-test "the three documents match the model" (interview: Interview) with scenarios {
-  scenarios.run(main.main, autostart: false, () => {
-    interview.write_files()
-    transcribe()
-    expected = interview.expected()
-    expect read_back(output("archival.txt")) == expected
-    expect read_back(output("public.txt")) == expected.filter(word => not word.is_closed)
+fn check_documents(interview: Interview) {
+  interview.write_files()
+  summary = interview.transcribe()
+  said = interview.said()
 
-    listed = csv.rows(output("uncertain.csv"), ',')[1..].map(row => row[3])
-    uncertain = expected.filter(word => word.label.starts_with("Uncertain"))
-    expect listed == uncertain.map(word => if word.is_closed { "[closed]" } else { "{word.text}" })
-  })
+  // Whatever the layout, a reader finds each word once, under its own speaker.
+  seen =
+    said.map(word => Seen { text: word.text, label: label(word.names), is_closed: word.is_closed })
+  expect read_back(output("archival.txt")) == seen
+  expect read_back(output("public.txt")) == seen.filter(word => not word.is_closed)
+
+  expect output("archival.txt") == interview.archival(said)
+  expect output("public.txt") == interview.public(said)
+  uncertain = uncertain_rows(said)
+  expect csv.rows(output("uncertain.csv"), ',')[1..] == uncertain
+  expect summary
+    == "{said.size.with_noun("word")}: {uncertain.size} uncertain, "
+      + "{said.count(word => word.is_closed)} closed as of 2020-01-01\n"
+}
+
+test "the three documents match the model" (interview: Interview) with scenarios {
+  scenarios.run(main.main, autostart: false, () => check_documents(interview))
 }
 
 test "the public transcript is the same as if closed words were never said" (interview: Interview)
     with scenarios {
   scenarios.run(main.main, autostart: false, () => {
     interview.write_files()
-    transcribe()
+    _ = interview.transcribe()
     before = output("public.txt")
 
-    closed = interview.expected().filter(word => word.is_closed)
+    closed = interview.said().filter(word => word.is_closed)
     rows = (read_file("words") else panic("the file was written"))
     kept = rows.lines().filter(row => not closed.any(word => row.ends_with(",{word.text}")))
     write_file("words", kept.join("\n"))
-    transcribe()
+    _ = interview.transcribe()
     expect output("public.txt") == before
   })
 }
