@@ -1,17 +1,19 @@
-// Compares the command's files with a slow model of the spec, on small and crowded interviews.
+// Compares the command's files with a slow model of the spec, on generated interviews.
 import csv
+import random
 import server/scenarios { read_file, run_command, write_file }
 import ./main
 
 // Times are whole numbers of half seconds, so that ties and shared edges are common.
-type Start = Int where 0 <= it <= 14
-type Length = Int where 0 <= it <= 4
-data Stretch { start: Start, length: Length }
+data Stretch { start: Int, length: Int }
 
 table Person | label: Str {
   ann        | "Ann"
   bob        | "Bob"
   cy         | "Cy"
+  dee        | "Dee"
+  eli        | "Eli"
+  flo        | "Flo"
 }
 
 table Until | date: Str    | is_closed: Bool {
@@ -35,7 +37,7 @@ data Interview {
   words: List<ModelWord>,
   speaking: List<(Stretch, Person)>,
   closed: List<(Stretch, Until)>,
-  brief: Length,
+  brief: Int,
 }
 
 // A word with all that the spec says of it. `names` are the speakers who fit it best.
@@ -73,24 +75,22 @@ fn Interview.best_fits(self, word: Stretch) -> List<Text> {
 }
 
 fn Interview.said(self) -> List<Said> {
-  var said = List<Said>()
-  for start in 0..=14 {
-    for index, word in @words {
-      if word.at.start != start { continue }
-      said.push(Said {
-        at: word.at,
-        kind: word.kind,
-        text: @text_of(index),
-        line: index + 2,
-        names: @best_fits(word.at),
-        is_closed: @passages().any(((at, until)) => {
-          until.is_closed and ticks(word.at).any(tick => at.holds(tick, word.at))
-        }),
-      })
+  passages = @passages()
+  said = List.filled_by(@words.size, index => {
+    word = @words[index]
+    Said {
+      at: word.at,
+      kind: word.kind,
+      text: @text_of(index),
+      line: index + 2,
+      names: @best_fits(word.at),
+      is_closed: passages.any(((at, until)) => {
+        until.is_closed and ticks(word.at).any(tick => at.holds(tick, word.at))
+      }),
     }
-  }
+  })
 
-  said
+  said.sorted_by(word => (word.at.start, word.line))
 }
 
 fn label(names: [Text]) -> Text {
@@ -155,7 +155,7 @@ fn Interview.notices(self) -> List<(Int, Text)> {
   closed = @passages().filter(((_, until)) => until.is_closed).sorted_by(((at, _)) => at.start)
   closed.map(((at, until)) => {
     times = "{exact(at.start)} to {exact(at.end())}"
-    (Int(at.start), "[Passage from {times} closed through {until.date}]\n")
+    (at.start, "[Passage from {times} closed through {until.date}]\n")
   })
 }
 
@@ -255,22 +255,106 @@ fn check_documents(interview: Interview) {
       + "{said.count(word => word.is_closed)} closed as of 2020-01-01\n"
 }
 
-test "the three documents match the model" (interview: Interview) with scenarios {
-  scenarios.run(main.main, autostart: false, () => check_documents(interview))
+// Takes the closed words out of the words file, and expects no change in the public transcript.
+fn check_closed_words_leave_no_trace(interview: Interview) {
+  interview.write_files()
+  _ = interview.transcribe()
+  before = output("public.txt")
+
+  closed = interview.said().filter(word => word.is_closed)
+  rows = (read_file("words") else panic("the file was written"))
+  kept = rows.lines().filter(row => not closed.any(word => row.ends_with(",{word.text}")))
+  write_file("words", kept.join("\n"))
+  _ = interview.transcribe()
+  expect output("public.txt") == before
 }
 
-test "the public transcript is the same as if closed words were never said" (interview: Interview)
-    with scenarios {
-  scenarios.run(main.main, autostart: false, () => {
-    interview.write_files()
-    _ = interview.transcribe()
-    before = output("public.txt")
+type Start = Int where 0 <= it <= 14
+type Length = Int where 0 <= it <= 4
+type Trio = Int where 0 <= it <= 2
 
-    closed = interview.said().filter(word => word.is_closed)
-    rows = (read_file("words") else panic("the file was written"))
-    kept = rows.lines().filter(row => not closed.any(word => row.ends_with(",{word.text}")))
-    write_file("words", kept.join("\n"))
-    _ = interview.transcribe()
-    expect output("public.txt") == before
-  })
+// Three people and a few words in nine seconds, where anything may overlap anything else.
+data Crowded {
+  words: List<(Start, Length, Kind)>,
+  speaking: List<(Start, Length, Trio)>,
+  closed: List<(Start, Length, Until)>,
+  brief: Length,
+}
+
+fn Crowded.interview(self) -> Interview {
+  Interview {
+    words: @words.map(((start, length, kind)) => ModelWord { at: Stretch { start, length }, kind }),
+    speaking: @speaking.map(((start, length, who)) => (Stretch { start, length }, Person.all[who])),
+    closed: @closed.map(((start, length, until)) => (Stretch { start, length }, until)),
+    brief: @brief,
+  }
+}
+
+// Adds words after the last one, and a record over them for each of `people`.
+fn Interview.say(edit self, edit rng: random.Rng, people: [Person], kinds: [Kind]) {
+  silence = if rng.chance(0.1) { rng.below(9) } else { 0 }
+  start = (@words.last()?.at.end() else 0) + silence
+  var end = start
+  for kind in kinds {
+    length = if rng.chance(0.9) { 1 } else { rng.below(4) }
+    @words.push(ModelWord { at: Stretch { start: end, length }, kind })
+    end += length
+  }
+
+  for person in people {
+    @speaking.push((Stretch { start, length: end - start }, person))
+  }
+}
+
+// Some minutes of talk, which has what a crowded interview is too small for: long stories, long
+// strings of murmurs, ties among up to six people, and many closed passages.
+fn conversation(seed: u32) -> Interview {
+  var rng = random.new(seed)
+  var interview = Interview { words: [], speaking: [], closed: [], brief: rng.below(7) }
+  var teller = Person.ann
+  while interview.words.size < 200 {
+    if rng.chance(0.3) { teller = Person.all[rng.below(Person.all.size)] }
+    story = List.filled_by(1 + rng.below(20), _ => {
+      if rng.chance(0.7) { Kind.plain } else { Kind.all[rng.below(Kind.all.size)] }
+    })
+
+    interview.say(edit rng, [teller], story)
+    for _ in 0..rng.below(if rng.chance(0.4) { 24 } else { 3 }) {
+      people = rng.sample(Person.all, if rng.chance(0.7) { 1 } else { rng.below(7) })
+      kind = if rng.chance(0.95) { Kind.murmur } else { Kind.all[rng.below(Kind.all.size)] }
+      size = if rng.chance(0.9) { 1 } else { 1 + rng.below(8) }
+      interview.say(edit rng, people, List.filled(size, kind))
+    }
+  }
+
+  end = interview.words[interview.words.size - 1].at.end()
+  for _ in 0..rng.below(24) {
+    at = Stretch { start: rng.below(end + 4), length: 1 + rng.below(8) }
+    interview.closed.push((at, Until.all[rng.below(Until.all.size)]))
+  }
+
+  rng.shuffle(edit interview.words)
+  rng.shuffle(edit interview.speaking)
+  interview
+}
+
+fn in_scene(scene: fn()) { scenarios.run(main.main, autostart: false, scene) }
+
+test "a crowded interview's documents match the model" (crowded: Crowded) with scenarios {
+  in_scene(() => check_documents(crowded.interview()))
+}
+
+test "a long conversation's documents match the model" (seed: u32) with scenarios {
+  set_time_limit(120s)
+  in_scene(() => check_documents(conversation(seed)))
+}
+
+test "the public transcript is the same as if closed words were never said" (crowded: Crowded)
+    with scenarios {
+  in_scene(() => check_closed_words_leave_no_trace(crowded.interview()))
+}
+
+test "closed words leave no trace in a long conversation either" (seed: u32) with scenarios {
+  set_time_limit(120s)
+  in_scene(() => check_closed_words_leave_no_trace(conversation(seed)))
 }
