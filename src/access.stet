@@ -12,11 +12,15 @@ pub type Block = turn(Turn) | gap(Passage)
 pub fn closed_on(passages: [Passage], day: time.Date) -> List<Passage> {
   claim every passage in result { passages.has(passage) and not (passage.until < day) }
   claim every passage in passages { passage.until < day or result.has(passage) }
+  claim is_permutation(result, passages.filter(passage => day <= passage.until))
+  claim are_in_order(result)
 
   passages.filter(passage => day <= passage.until).sorted_by(passage => passage.span.start)
 }
 
 pub fn is_hidden(word: Span, closed: [Passage]) -> Bool {
+  claim result == not every passage in closed { is_clear_of(word, passage.span) }
+
   closed.any(passage => passage.span.share_of(word) > 0)
 }
 
@@ -27,6 +31,8 @@ pub fn public_blocks(
   day: time.Date,
   rules: Rules,
 ) -> List<Block> {
+  proved require attribution.are_in_order(words)
+
   // The public gets each open word once, in order, and no other word.
   claim result.flat_map(block => words_in(block))
     == words.filter(spoken => is_open(spoken.word.span, passages, day))
@@ -40,6 +46,11 @@ pub fn public_blocks(
     }
   }
 
+  // Each closed passage has one gap, and there are no others.
+  claim is_permutation(gaps_in(result), passages.filter(passage => day <= passage.until))
+  claim are_in_order(gaps_in(result))
+  claim are_gaps_in_place(result)
+
   closed = closed_on(passages, day)
   prove every spoken in words {
     is_hidden(spoken.word.span, closed) != is_open(spoken.word.span, passages, day)
@@ -50,11 +61,31 @@ pub fn public_blocks(
 }
 
 fn with_gaps(open: [Spoken], closed: [Passage], rules: Rules) -> List<Block> {
+  proved require attribution.are_in_order(open), are_in_order(closed)
+  proved require every spoken in open {
+    every passage in closed { is_clear_of(spoken.word.span, passage.span) }
+  }
+
   claim result.flat_map(block => words_in(block)) == open
+  claim gaps_in(result) == closed
+  claim are_gaps_in_place(result)
 
   var blocks = List<Block>(), done = 0
-  for passage in closed {
+  for at, passage in closed {
     invariant 0 <= done <= open.size and blocks.flat_map(block => words_in(block)) == open[..done]
+    invariant gaps_in(blocks) == closed[..at]
+    invariant are_gaps_in_place(blocks)
+    invariant every block in blocks {
+      every spoken in words_in(block) {
+        every later in closed[at..] { spoken.word.span.end <= later.span.start }
+      }
+    }
+
+    invariant every block in blocks {
+      if block is :gap(earlier) {
+        every spoken in open[done..] { earlier.span.end <= spoken.word.span.start }
+      }
+    }
 
     past =
       done + open[done..].partition_point(spoken => spoken.word.span.start < passage.span.start)
@@ -68,6 +99,10 @@ fn with_gaps(open: [Spoken], closed: [Passage], rules: Rules) -> List<Block> {
 
 fn turn_blocks(words: [Spoken], rules: Rules) -> List<Block> {
   claim result.flat_map(block => words_in(block)) == words
+  claim gaps_in(result).size == 0
+  claim every block in result {
+    block is :turn(_) and every spoken in words_in(block) { words.has(spoken) }
+  }
 
   assembled = turns.assemble(words, rules)
   blocks = assembled.map(turn => Block.turn(turn))
@@ -82,14 +117,47 @@ spec fn words_in(block: Block) -> [Spoken] {
   }
 }
 
-// A word may end just as a closed passage starts, or start as it ends, unless it has no length.
+spec fn gaps_in(blocks: [Block]) -> [Passage] {
+  blocks.flat_map(block => match block {
+    :turn(_) => []
+    :gap(passage) => [passage]
+  })
+}
+
+spec fn are_in_order(passages: [Passage]) -> Bool {
+  every later in 0..passages.size {
+    every earlier in 0..later { passages[earlier].span.start <= passages[later].span.start }
+  }
+}
+
+// All that stands above a gap was said before its passage, and all that's below was said after.
+spec fn are_gaps_in_place(blocks: [Block]) -> Bool {
+  every below in 0..blocks.size {
+    every above in 0..below { may_precede(blocks[above], blocks[below]) }
+  }
+}
+
+spec fn may_precede(above: Block, below: Block) -> Bool {
+  match (above, below) {
+    (:turn(turn), :gap(passage)) => every spoken in turn.words {
+      spoken.word.span.end <= passage.span.start
+    }
+    (:gap(passage), :turn(turn)) => every spoken in turn.words {
+      passage.span.end <= spoken.word.span.start
+    }
+    else => true
+  }
+}
+
 spec fn is_open(word: Span, passages: [Passage], day: time.Date) -> Bool {
-  every passage in passages {
-    passage.until < day
-      or if word.start == word.end {
-        word.end < passage.span.start or passage.span.end < word.start
-      } else {
-        word.end <= passage.span.start or passage.span.end <= word.start
-      }
+  every passage in passages { passage.until < day or is_clear_of(word, passage.span) }
+}
+
+// A word may end just as a closed passage starts, or start as it ends, unless it has no length.
+spec fn is_clear_of(word: Span, passage: Span) -> Bool {
+  if word.start == word.end {
+    word.end < passage.start or passage.end < word.start
+  } else {
+    word.end <= passage.start or passage.end <= word.start
   }
 }

@@ -47,3 +47,8 @@ test "a passage that has opened doesn't open another that it overlaps" {
 test "passages may come in any order, and overlap" {
   expect shown([passage(20, 99), passage(5, 15), passage(7, 8)]) == "a__d_"
 }
+
+test "every closed passage has a gap, even if it's repeated or holds no words" {
+  expect shown(List.filled(100, passage(10, 15))) == "ab{"_".repeat(100)}de"
+  expect shown([passage(50, 60), passage(30, 40)]) == "abcde__"
+}

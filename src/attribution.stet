@@ -14,16 +14,20 @@ data Speaker { name: Text, timeline: Timeline }
 // order.
 pub fn attribute(words: [Word], segments: [Segment]) -> List<Spoken> {
   claim is_permutation(result.map(spoken => spoken.word), words)
-  claim every later in 0..result.size {
-    every earlier in 0..later {
-      result[earlier].word.span.start <= result[later].word.span.start
-    }
-  }
+  claim are_in_order(result)
 
   speakers = speakers_of(segments)
   var in_order = copy words
   in_order.sort_by_int(word => word.span.start)
   in_order.map(word => Spoken { word, voice: voice_at(speakers, word.span) })
+}
+
+pub spec fn are_in_order(words: [Spoken]) -> Bool {
+  every later in 0..words.size {
+    every earlier in 0..later {
+      words[earlier].word.span.start <= words[later].word.span.start
+    }
+  }
 }
 
 // Sorts by name, so that the order of the records never shows in the output.
