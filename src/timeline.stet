@@ -11,13 +11,30 @@ spec fn are_apart(spans: [Span]) -> Bool {
   }
 }
 
-spec fn covers(spans: [Span], instant: Int) -> Bool {
+pub spec fn covers(spans: [Span], instant: Int) -> Bool {
   any span in spans { span.start <= instant < span.end }
+}
+
+// The same, but the instant at which a span ends counts too.
+pub spec fn touches(spans: [Span], instant: Int) -> Bool {
+  any span in spans { span.start <= instant <= span.end }
+}
+
+// Counts the nanoseconds of a word that are in any of the spans, so one that's in two counts once.
+// A word with no length is one instant, and a span's edge is near enough.
+pub spec fn time_in(spans: [Span], word: Span) -> Int {
+  if word.start == word.end {
+    return if touches(spans, word.start) { 1 } else { 0 }
+  }
+
+  range_list(word.start, word.end).count(instant => covers(spans, instant))
 }
 
 pub fn Timeline.new(spans: [Span]) -> Timeline {
   // Merging neither adds time nor loses any.
   claim every instant: Int { covers(result.spans, instant) == covers(spans, instant) }
+  claim every instant: Int { touches(result.spans, instant) == touches(spans, instant) }
+  claim every word: Span { time_in(result.spans, word) == time_in(spans, word) }
 
   sorted = spans.sorted_by(span => span.start)
   var merged = List<Span>()
@@ -27,6 +44,7 @@ pub fn Timeline.new(spans: [Span]) -> Timeline {
     }
 
     invariant every instant: Int { covers(merged, instant) == covers(sorted[..at], instant) }
+    invariant every instant: Int { touches(merged, instant) == touches(sorted[..at], instant) }
 
     if merged.last() is some(last) and span.start <= last.end {
       merged[merged.size - 1] = Span { start: last.start, end: max(last.end, span.end) }
@@ -41,8 +59,31 @@ pub fn Timeline.new(spans: [Span]) -> Timeline {
 // Returns how much of the word was said while this person was speaking.
 pub fn Timeline.share_of(self, word: Span) -> Int {
   claim result == @spans.sum(span => span.share_of(word))
+  claim result == time_in(@spans, word)
 
+  proof shares_add_up(@spans, word)
   first = @spans.partition_point(span => span.end < word.start)
   past = @spans.partition_point(span => span.start <= word.end)
   @spans[first..past].sum(span => span.share_of(word))
+}
+
+// Spans that are apart share no instant, so adding up their shares counts each instant once.
+proof fn shares_add_up(spans: [Span], word: Span) {
+  require are_apart(spans)
+  claim spans.sum(span => span.share_of(word)) == time_in(spans, word)
+
+  if spans.size > 0 {
+    shares_add_up(spans[..spans.size - 1], word)
+    if word.start < word.end { one_more_span(spans, word.start, word.end) }
+  }
+}
+
+proof fn one_more_span(spans: [Span], from: Int, to: Int) {
+  require are_apart(spans), spans.size > 0, from <= to
+  decreases to - from
+  claim range_list(from, to).count(instant => covers(spans, instant))
+    == range_list(from, to).count(instant => covers(spans[..spans.size - 1], instant))
+      + max(min(spans[spans.size - 1].end, to) - max(spans[spans.size - 1].start, from), 0)
+
+  if from < to { one_more_span(spans, from, to - 1) }
 }
