@@ -43,3 +43,15 @@ test "words are sorted by their starts, and otherwise keep their order" {
   ]
   expect attribute(words, []).map(spoken => spoken.word.text) == ["a", "b", "c"]
 }
+
+test "a tie names everyone in it, in order, and nobody else" {
+  tied: List<(Str, Int, Int)> = [
+    ("Dee", 0, 4),
+    ("Bob", 6, 99),
+    ("Cy", 0, 2),
+    ("Cy", 8, 10),
+    ("Ann", 3, 7),
+  ]
+  expect voice_of(0, 10, tied + [("Al", 0, 3), ("Al", 0, 3), ("Eli", 10, 20)])
+    == :uncertain(["Ann", "Bob", "Cy", "Dee"])
+}

@@ -68,7 +68,7 @@ pub fn Timeline.share_of(self, word: Span) -> Int {
 }
 
 // Spans that are apart share no instant, so adding up their shares counts each instant once.
-proof fn shares_add_up(spans: [Span], word: Span) {
+pub proof fn shares_add_up(spans: [Span], word: Span) {
   require are_apart(spans)
   claim spans.sum(span => span.share_of(word)) == time_in(spans, word)
 
