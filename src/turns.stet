@@ -1,4 +1,6 @@
 // Groups attributed words into turns.
+part proofs/turns
+
 import ./attribution { Spoken, Voice }
 import ./murmurs
 import ./timing { Time }
@@ -10,18 +12,34 @@ pub data Turn { voice: Voice, words: List<Spoken> }
 pub data Rules { brief: Time, murmurs: murmurs.Vocabulary }
 
 // Neighboring words with one voice. A run is minor if it's too slight to interrupt a story.
-data Run { voice: Voice, size: Size, is_minor: Bool }
+data Run { voice: Voice, start: Int, end: Int, is_minor: Bool }
 
 pub fn assemble(words: [Spoken], rules: Rules) -> List<Turn> {
   // No word is lost, repeated, moved or given to someone else.
   claim result.flat_map(turn => turn.words) == words
   claim every turn in result { turn.words.size > 0 }
 
-  floors = floor_at_each_word(runs_of(words, rules))
+  // A turn ends where the floor passes to someone else, and nowhere else.
+  claim floors_in(result).size == words.size
+  claim every at in 0..words.size { has_floor(floors_in(result)[at], words, at, rules) }
+  claim every at in 1..result.size { result[at - 1].voice != result[at].voice }
+
+  runs = runs_of(words, rules)
+  floors = floor_at_each_word(runs)
+  prove every at in 0..words.size { has_floor(floors[at], words, at, rules) } by {
+    floor_of_run_is_floor_of_word(floors[at], runs, words, at, rules)
+  }
+
   var turns = List<Turn>(), start = 0
   for end in 1..words.size + 1 {
     invariant start < end and (end <= words.size or start == words.size)
     invariant turns.flat_map(turn => turn.words) == words[..start]
+    invariant floors_in(turns) == floors[..start]
+    invariant every at in start..end { at == words.size or floors[at] == floors[start] }
+    invariant every at in 1..turns.size { turns[at - 1].voice != turns[at].voice }
+    invariant if turns.size > 0 and start < words.size {
+      turns[turns.size - 1].voice != floors[start]
+    }
 
     if end == words.size or floors[end] != floors[start] {
       turns.push(Turn { voice: floors[start], words: copy words[start..end] })
@@ -33,15 +51,25 @@ pub fn assemble(words: [Spoken], rules: Rules) -> List<Turn> {
 }
 
 fn runs_of(words: [Spoken], rules: Rules) -> List<Run> {
-  var runs = List<Run>(), is_answer = false
-  for run in words.chunks_by(spoken => spoken.voice) {
-    runs.push(Run {
-      voice: run[0].voice,
-      size: run.size,
-      is_minor: is_minor(run, is_answer, rules),
-    })
+  claim are_end_to_end(result) and end_of(result) == words.size
+  claim every run in result { describes(run, words, rules) }
 
+  chunks = words.chunks_by(spoken => spoken.voice)
+  var runs = List<Run>(), start = 0, is_answer = false
+  for at, run in chunks {
+    invariant are_end_to_end(runs) and end_of(runs) == start and 0 <= start <= words.size
+    invariant every each in runs { describes(each, words, rules) }
+    invariant identical(chunks[at..], words[start..].chunks_by(spoken => spoken.voice))
+    invariant 0 == start or start == words.size or words[start - 1].voice != words[start].voice
+    invariant is_answer == follows_question(words, start)
+
+    end = start + run.size
+    proof first_chunk(words[start..])
+    prove identical(run, words[start..end])
+    proof slight_throughout(words, start, end, rules)
+    runs.push(Run { voice: run[0].voice, start, end, is_minor: is_minor(run, is_answer, rules) })
     is_answer = murmurs.asks_for_answer(run[run.size - 1].word.text)
+    start = end
   }
 
   runs
@@ -49,6 +77,8 @@ fn runs_of(words: [Spoken], rules: Rules) -> List<Run> {
 
 // Uncertain words count as well as murmurs, since a murmur over someone's words makes them a tie.
 fn is_minor(run: [Spoken], is_answer: Bool, rules: Rules) -> Bool {
+  claim result == is_slight_run(run, is_answer, rules)
+
   if run.sum(spoken => i128(spoken.word.span.length())) > rules.brief { return false }
   match run[0].voice {
     :certain(_) => not is_answer and run.all(spoken => rules.murmurs.has(spoken.word.text))
@@ -58,17 +88,112 @@ fn is_minor(run: [Spoken], is_answer: Bool, rules: Rules) -> Bool {
 
 // A speaker keeps the floor through minor runs, if that speaker is also the next to say more.
 fn floor_at_each_word(runs: [Run]) -> List<Voice> {
+  proved require are_end_to_end(runs)
+  claim result.size == end_of(runs)
+  claim every index in 0..runs.size {
+    every at in runs[index].start..runs[index].end { has_floor_of_run(result[at], runs, index) }
+  }
+
   var floors = runs.map(run => run.voice), last_major: Int? = none
   for index, run in runs {
+    invariant floors.size == runs.size
+    invariant if last_major is some(last) { 0 <= last < index and not runs[last].is_minor }
+    invariant every at in (last_major else -1) + 1..index { runs[at].is_minor }
+    invariant every at in (last_major else -1) + 1..runs.size { floors[at] == runs[at].voice }
+    invariant every at in 0..(last_major else -1) + 1 { has_floor_of_run(floors[at], runs, at) }
+
     if run.is_minor { continue }
     if last_major is some(last) and run.voice is :certain(_) and runs[last].voice == run.voice {
+      prove is_story_of_runs(runs, last, index)
       for between in last + 1..index { floors[between] = run.voice }
     }
 
     last_major = index
   }
 
+  prove every at in 0..runs.size { has_floor_of_run(floors[at], runs, at) }
   var by_word = List<Voice>()
-  for index, run in runs { by_word.grow_by(run.size, floors[index]) }
+  for index, run in runs {
+    invariant by_word.size == end_of(runs[..index])
+    invariant every done in 0..index {
+      every at in runs[done].start..runs[done].end { by_word[at] == floors[done] }
+    }
+
+    by_word.grow_by(run.end - run.start, floors[index])
+  }
+
   by_word
+}
+
+// Returns, for each word, the voice of the turn that it's in.
+spec fn floors_in(turns: [Turn]) -> [Voice] {
+  turns.flat_map(turn => turn.words.map(_ => turn.voice))
+}
+
+// A word in the middle of a story is in the storyteller's turn. Any other is in its own speaker's.
+spec fn has_floor(voice: Voice, words: [Spoken], at: Int, rules: Rules) -> Bool {
+  0 <= at < words.size
+    and (every first in 0..at {
+      every last in at + 1..words.size {
+        if is_story(words, first, last, rules) { voice == words[first].voice }
+      }
+    })
+    and (voice == words[at].voice or any first in 0..at {
+      any last in at + 1..words.size { is_story(words, first, last, rules) }
+    })
+}
+
+// One speaker says two words that aren't slight, and all the words between them are.
+spec fn is_story(words: [Spoken], first: Int, last: Int, rules: Rules) -> Bool {
+  0 <= first < last < words.size
+    and words[first].voice is :certain(_)
+    and words[first].voice == words[last].voice
+    and not is_slight(words, first, rules)
+    and not is_slight(words, last, rules)
+    and every between in first + 1..last { is_slight(words, between, rules) }
+}
+
+// A word is slight if the whole run that it's in is.
+spec fn is_slight(words: [Spoken], at: Int, rules: Rules) -> Bool {
+  opaque
+  if not (0 <= at < words.size) { return false }
+  start = run_start(words, at)
+  is_slight_run(words[start..run_end(words, at)], follows_question(words, start), rules)
+}
+
+spec fn follows_question(words: [Spoken], at: Int) -> Bool {
+  if not (0 < at <= words.size) { return false }
+  text = words[at - 1].word.text
+  murmurs.asks_for_answer(text) returns _ and murmurs.asks_for_answer(text)
+}
+
+// The run is brief, and it's either uncertain or a murmur that answers no question.
+spec fn is_slight_run(run: [Spoken], is_answer: Bool, rules: Rules) -> Bool {
+  is_murmur = every spoken in run {
+    rules.murmurs.has(spoken.word.text) returns _ and rules.murmurs.has(spoken.word.text)
+  }
+
+  run.size > 0
+    and run.sum(spoken => spoken.word.span.end - spoken.word.span.start) <= rules.brief
+    and (run[0].voice is :uncertain(_) or (is_murmur and not is_answer))
+}
+
+spec fn run_start(words: [Spoken], at: Int) -> Int {
+  require 0 <= at < words.size
+  claim 0 <= result <= at
+
+  if at > 0 and words[at - 1].voice == words[at].voice { run_start(words, at - 1) } else { at }
+}
+
+spec fn run_end(words: [Spoken], at: Int) -> Int {
+  require 0 <= at < words.size
+  decreases words.size - at
+  claim at < result <= words.size
+
+  next = at + 1
+  if next < words.size and words[next].voice == words[at].voice {
+    run_end(words, next)
+  } else {
+    next
+  }
 }

@@ -31,6 +31,11 @@ test "a murmur can be as long as the limit, and no longer" {
   expect outline("A: We | B: yes yes yes yes yes | A: left.") == "A1 B5 A1"
 }
 
+test "one word that isn't a murmur makes a turn of the murmurs around it" {
+  said = each("no mm mm mm", "mm no mm mm", "mm mm mm no")
+  expect outline("A: We | B: {said} | A: left.") == "A1 B4 A1"
+}
+
 test "a short answer is a turn" {
   expect outline("B: Did you go? | A: Yes. | B: Why?") == "B3 A1 B1"
   expect outline("A: Cold, eh? | B: Yes. | A: We froze.") == "A5"
