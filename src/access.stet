@@ -51,6 +51,9 @@ pub fn public_blocks(
   claim are_in_order(gaps_in(result))
   claim are_gaps_in_place(result)
 
+  // Between the gaps, the open words make turns just as they would on their own.
+  claim are_turns_whole(result, rules)
+
   closed = closed_on(passages, day)
   prove every spoken in words {
     is_hidden(spoken.word.span, closed) != is_open(spoken.word.span, passages, day)
@@ -69,12 +72,15 @@ fn with_gaps(open: [Spoken], closed: [Passage], rules: Rules) -> List<Block> {
   claim result.flat_map(block => words_in(block)) == open
   claim gaps_in(result) == closed
   claim are_gaps_in_place(result)
+  claim are_turns_whole(result, rules)
 
   var blocks = List<Block>(), done = 0
   for at, passage in closed {
     invariant 0 <= done <= open.size and blocks.flat_map(block => words_in(block)) == open[..done]
     invariant gaps_in(blocks) == closed[..at]
     invariant are_gaps_in_place(blocks)
+    invariant are_turns_whole(blocks, rules)
+    invariant blocks.size == 0 or blocks[blocks.size - 1] is :gap(_)
     invariant every block in blocks {
       every spoken in words_in(block) {
         every later in closed[at..] { spoken.word.span.end <= later.span.start }
@@ -100,12 +106,14 @@ fn with_gaps(open: [Spoken], closed: [Passage], rules: Rules) -> List<Block> {
 fn turn_blocks(words: [Spoken], rules: Rules) -> List<Block> {
   claim result.flat_map(block => words_in(block)) == words
   claim gaps_in(result).size == 0
+  claim turns.are_whole(turns_in(result), rules)
   claim every block in result {
     block is :turn(_) and every spoken in words_in(block) { words.has(spoken) }
   }
 
   assembled = turns.assemble(words, rules)
   blocks = assembled.map(turn => Block.turn(turn))
+  prove identical(turns_in(blocks), assembled)
   proof flat_map_same(blocks, block => words_in(block), assembled, turn => turn.words)
   blocks
 }
@@ -122,6 +130,31 @@ spec fn gaps_in(blocks: [Block]) -> [Passage] {
     :turn(_) => []
     :gap(passage) => [passage]
   })
+}
+
+spec fn turns_in(blocks: [Block]) -> [Turn] {
+  blocks.flat_map(block => match block {
+    :turn(turn) => [turn]
+    :gap(_) => []
+  })
+}
+
+spec fn are_turns_whole(blocks: [Block], rules: Rules) -> Bool {
+  every end in 0..blocks.size + 1 {
+    every start in 0..end {
+      if is_between_gaps(blocks, start, end) {
+        turns.are_whole(turns_in(blocks[start..end]), rules)
+      }
+    }
+  }
+}
+
+// These blocks are all turns, and there's no turn just before them or just after.
+spec fn is_between_gaps(blocks: [Block], start: Int, end: Int) -> Bool {
+  0 <= start < end <= blocks.size
+    and (start == 0 or blocks[start - 1] is :gap(_))
+    and (end == blocks.size or blocks[end] is :gap(_))
+    and every at in start..end { blocks[at] is :turn(_) }
 }
 
 spec fn are_in_order(passages: [Passage]) -> Bool {

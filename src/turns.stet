@@ -19,10 +19,17 @@ pub fn assemble(words: [Spoken], rules: Rules) -> List<Turn> {
   claim result.flat_map(turn => turn.words) == words
   claim every turn in result { turn.words.size > 0 }
 
-  // A turn ends where the floor passes to someone else, and nowhere else.
-  claim floors_in(result).size == words.size
-  claim every at in 0..words.size { has_floor(floors_in(result)[at], words, at, rules) }
-  claim every at in 1..result.size { result[at - 1].voice != result[at].voice }
+  claim are_whole(result, rules)
+
+  // Nobody is named over a turn that they don't both open and close, and a speaker's long word,
+  // or one that says something, is never tucked into another's turn.
+  claim every turn in result {
+    turn.words[0].voice == turn.voice and turn.words[turn.words.size - 1].voice == turn.voice
+  }
+
+  claim every turn in result {
+    every spoken in turn.words { spoken.voice == turn.voice or may_be_aside(spoken, rules) }
+  }
 
   runs = runs_of(words, rules)
   floors = floor_at_each_word(runs)
@@ -30,10 +37,21 @@ pub fn assemble(words: [Spoken], rules: Rules) -> List<Turn> {
     floor_of_run_is_floor_of_word(floors[at], runs, words, at, rules)
   }
 
+  prove every at in 0..words.size {
+    floors[at] == words[at].voice
+      or (0 < at < words.size - 1
+        and floors[at - 1] == floors[at]
+        and floors[at + 1] == floors[at]
+        and may_be_aside(words[at], rules))
+  } by {
+    aside_is_inside_a_turn(floors, words, at, rules)
+  }
+
   var turns = List<Turn>(), start = 0
   for end in 1..words.size + 1 {
     invariant start < end and (end <= words.size or start == words.size)
     invariant turns.flat_map(turn => turn.words) == words[..start]
+    invariant start == 0 or start == words.size or floors[start - 1] != floors[start]
     invariant floors_in(turns) == floors[..start]
     invariant every at in start..end { at == words.size or floors[at] == floors[start] }
     invariant every at in 1..turns.size { turns[at - 1].voice != turns[at].voice }
@@ -125,6 +143,20 @@ fn floor_at_each_word(runs: [Run]) -> List<Voice> {
   by_word
 }
 
+// Each turn ends where the floor passes to someone else, and nowhere else.
+pub spec fn are_whole(turns: [Turn], rules: Rules) -> Bool {
+  words = turns.flat_map(turn => turn.words)
+  floors = floors_in(turns)
+  floors.size == words.size
+    and (every at in 0..words.size { has_floor(floors[at], words, at, rules) })
+    and every at in 1..turns.size { turns[at - 1].voice != turns[at].voice }
+}
+
+spec fn may_be_aside(spoken: Spoken, rules: Rules) -> Bool {
+  spoken.word.span.end - spoken.word.span.start <= rules.brief
+    and (spoken.voice is :uncertain(_) or is_murmur(spoken, rules))
+}
+
 // Returns, for each word, the voice of the turn that it's in.
 spec fn floors_in(turns: [Turn]) -> [Voice] {
   turns.flat_map(turn => turn.words.map(_ => turn.voice))
@@ -169,18 +201,19 @@ spec fn follows_question(words: [Spoken], at: Int) -> Bool {
 
 // The run is brief, and it's either uncertain or a murmur that answers no question.
 spec fn is_slight_run(run: [Spoken], is_answer: Bool, rules: Rules) -> Bool {
-  is_murmur = every spoken in run {
-    rules.murmurs.has(spoken.word.text) returns _ and rules.murmurs.has(spoken.word.text)
-  }
-
+  are_murmurs = every spoken in run { is_murmur(spoken, rules) }
   run.size > 0
     and run.sum(spoken => spoken.word.span.end - spoken.word.span.start) <= rules.brief
-    and (run[0].voice is :uncertain(_) or (is_murmur and not is_answer))
+    and (run[0].voice is :uncertain(_) or (are_murmurs and not is_answer))
+}
+
+spec fn is_murmur(spoken: Spoken, rules: Rules) -> Bool {
+  rules.murmurs.has(spoken.word.text) returns _ and rules.murmurs.has(spoken.word.text)
 }
 
 spec fn run_start(words: [Spoken], at: Int) -> Int {
   require 0 <= at < words.size
-  claim 0 <= result <= at
+  claim 0 <= result <= at and words[result].voice == words[at].voice
 
   if at > 0 and words[at - 1].voice == words[at].voice { run_start(words, at - 1) } else { at }
 }
