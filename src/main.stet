@@ -46,6 +46,10 @@ table Output | file: Str       | mode: Int? {
   uncertain  | "uncertain.csv" | 0o600
 }
 
+// save is the only way to change a file.
+claim never uses files except [files.read, save]
+claim never uses save except [run]
+
 fn read_records<T: Owned>(
   file: cli.File,
   parse: fn(Str) -> List<T> fails records.Invalid,
@@ -107,6 +111,11 @@ fn warn_of_slips(
 }
 
 fn run(options: Options) {
+  // Nothing is written until all three files have been accepted and none is in harm's way.
+  claim before save(_, _) {
+    read_records.calls.size == 3 and read_records never failed and check_inputs_are_safe returned _
+  }
+
   words = read_records(options.words, records.read_words)
   segments = read_records(options.speakers, records.read_segments)
   passages = read_records(options.closed, records.read_passages)

@@ -142,6 +142,43 @@ test "a bad input stops the run before anything is written" with scenarios {
   })
 }
 
+fn outputs() -> List<Text> { Output.all.map(each => output(each.file)) }
+
+test "one bad row anywhere in a long file stops the run, and older output stays" with scenarios {
+  with_example(() => {
+    expect run_command("{command} --as-of 2020-01-07").exit_code == 0
+    before = outputs()
+
+    (file, column, value) = each(
+      ("words", "word", "yes"),
+      ("speakers", "speaker", "Paul"),
+      ("closed", "until", "2045-12-31"),
+    )
+    bad_row = each(
+      ",2,{value},",
+      "1,,{value},",
+      "1,2,,",
+      ",,{value},",
+      ",,,note",
+      "2,1,{value},",
+      "#1,2,{value},",
+      "1,2,{value}",
+      "1,2,{value},,",
+      "1;2;{value};",
+      "start,end,{column},note",
+    )
+    line = each(2, 500, 1001)
+    var rows = List.filled(1001, "1,2,{value},")
+    rows[0] = "start,end,{column},note"
+    rows[line - 1] = bad_row
+    write_file(file, rows.join("\n"))
+
+    outcome = run_command("{command} --as-of 2020-01-08")
+    expect outcome.exit_code == 2 and outcome.stderr.starts_with("turns: {file}, line {line}: ")
+    expect outputs() == before
+  })
+}
+
 test "the closed passages can't be forgotten" with scenarios {
   with_example(() => {
     expect run_command("words speakers --out out").exit_code == 2
@@ -150,13 +187,14 @@ test "the closed passages can't be forgotten" with scenarios {
 
 test "an input is never replaced" with scenarios {
   with_example(() => {
-    write_file("uncertain.csv", words_file)
-    expect run_command("uncertain.csv speakers closed --out .") == CommandResult {
-      exit_code: 2,
-      stderr: "turns: uncertain.csv would be replaced by uncertain.csv\n",
-    }
+    name = each(Output.all).file
+    (input, contents) =
+      each(("words", words_file), ("speakers", speakers_file), ("closed", closed_file))
+    write_file(name, contents)
+    expect run_command("{"words speakers closed".replace(input, name)} --out .")
+      == CommandResult { exit_code: 2, stderr: "turns: {name} would be replaced by {name}\n" }
 
-    expect scenarios.read_file_bytes("uncertain.csv") == words_file
+    expect scenarios.read_file_bytes(name) == contents
   })
 }
 

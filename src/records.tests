@@ -52,6 +52,26 @@ test "a bad row is refused with its line" {
   expect read_words("start,end,word\n0,1,fine\n1,2,well,\n") fails Invalid { line: 3, .. }
 }
 
+test "no character that could start a line or steer a terminal gets into a word" {
+  char = each("\u{0}", "\t", "\u{1f}", "\u{7f}", "\u{85}", "\u{9f}", "\u{2028}", "\u{2029}")
+  expect read_words("start,end,word\n0,1,a{char}b\n") fails Invalid {
+    line: 2,
+    message: "word has a control character",
+  }
+}
+
+test "a column that's named twice is refused, and not chosen from" {
+  expect read_passages("start,end,until,Until\n1,2,2000-01-01,2090-01-01\n") fails Invalid {
+    line: 1,
+    ..,
+  }
+}
+
+test "a blank row is ignored, unless it has the wrong number of cells" {
+  expect read_words("start,end,word\n{each("", ",,", " , , ")}\n0,1,a\n").size == 1
+  expect read_words("start,end,word\n{each(" ", ",")}\n0,1,a\n") fails Invalid { line: 2, .. }
+}
+
 test "stray quotes can't swallow rows" {
   message = "a quoted cell runs past the end of the line"
   expect read_words("start,end,word\n0,1,\"Go\n1,2,home\"\n") fails Invalid { line: 2, message }
