@@ -207,6 +207,30 @@ test "a full disk is reported" with scenarios {
   })
 }
 
+test "whatever fails, each file is whole, and public.txt is the first to be replaced"
+    with scenarios {
+  with_example(() => {
+    closing = "{command} --as-of 2020-01-07"
+    write_file("closed", "start,end,until\n9,14,2045-12-31\n")
+    expect run_command(closing).exit_code == 0
+    wanted = outputs()
+
+    // The passage had been published, and is then closed.
+    expect run_command("{command} --as-of 2046-01-01").exit_code == 0
+    before = outputs()
+    outcome = simulate(() => run_command(closing))
+    scenarios.power_loss()
+
+    found = outputs()
+    for index, text in found { expect text == before[index] or text == wanted[index] }
+    expect found == before or not output("public.txt").contains("forgave")
+    expect outcome.exit_code != 0 or found == wanted
+
+    expect run_command(closing).exit_code == 0
+    expect outputs() == wanted
+  })
+}
+
 test "two runs at once don't mix their documents" with scenarios {
   with_example(
     () => check_concurrent("{command} --as-of 2019-01-01", "{command} --as-of 2020-01-01")

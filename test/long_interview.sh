@@ -25,3 +25,5 @@ awk 'BEGIN { for (i = 0; i < 1000000; i++) print "w" i }' > all
 awk '(NR - 1) % 10000 < 9998' all > open
 tr ' {}' '\n\n\n' < out/archival.txt | grep '^w' | cmp - all
 tr ' ' '\n' < out/public.txt | grep '^w' | cmp - open
+test "$(grep -c '^\[Passage from' out/public.txt)" = 100
+test "$(grep -c '^\[[0-9]' out/archival.txt)" = 100000

@@ -32,6 +32,11 @@ test "$(grep -l secret new/folder/*)" = new/folder/archival.txt
 # Only the public transcript can be read by other users.
 test "$(find new/folder -type f -perm -004)" = new/folder/public.txt
 
+# A file that's replaced keeps the permissions that its owner gave it.
+chmod 640 new/folder/archival.txt new/folder/public.txt
+expect_exit 0 "$PROGRAM" words.csv speakers.csv closed.csv --out new/folder
+test "$(find new/folder -type f -perm 640 | wc -l)" -eq 2
+
 # A link doesn't lead the archival transcript into the public one.
 mkdir linked
 ln -s public.txt linked/archival.txt
