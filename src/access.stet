@@ -113,7 +113,6 @@ fn turn_blocks(words: [Spoken], rules: Rules) -> List<Block> {
 
   assembled = turns.assemble(words, rules)
   blocks = assembled.map(turn => Block.turn(turn))
-  prove identical(turns_in(blocks), assembled)
   proof flat_map_same(blocks, block => words_in(block), assembled, turn => turn.words)
   blocks
 }

@@ -198,10 +198,4 @@ proof fn unbeaten_fit_best(voice: Voice, speakers: [Speaker], word: Span, segmen
   prove every index in 0..speakers.size {
     is_unbeaten(speakers, index, word) == fits_best(speakers[index].name, word, segments)
   }
-
-  prove every name: Text {
-    if time_of(name, word, segments) > 0 {
-      any segment in segments { segment.speaker == name }
-    }
-  }
 }

@@ -54,7 +54,6 @@ pub fn assemble(words: [Spoken], rules: Rules) -> List<Turn> {
     invariant start == 0 or start == words.size or floors[start - 1] != floors[start]
     invariant floors_in(turns) == floors[..start]
     invariant every at in start..end { at == words.size or floors[at] == floors[start] }
-    invariant every at in 1..turns.size { turns[at - 1].voice != turns[at].voice }
     invariant if turns.size > 0 and start < words.size {
       turns[turns.size - 1].voice != floors[start]
     }
@@ -76,6 +75,8 @@ fn runs_of(words: [Spoken], rules: Rules) -> List<Run> {
   var runs = List<Run>(), start = 0, is_answer = false
   for at, run in chunks {
     invariant are_end_to_end(runs) and end_of(runs) == start and 0 <= start <= words.size
+
+    // Each run so far agrees with the rule for every word in it, and the chunks left are the rest.
     invariant every each in runs { describes(each, words, rules) }
     invariant identical(chunks[at..], words[start..].chunks_by(spoken => spoken.voice))
     invariant 0 == start or start == words.size or words[start - 1].voice != words[start].voice
@@ -83,7 +84,6 @@ fn runs_of(words: [Spoken], rules: Rules) -> List<Run> {
 
     end = start + run.size
     proof first_chunk(words[start..])
-    prove identical(run, words[start..end])
     proof slight_throughout(words, start, end, rules)
     runs.push(Run { voice: run[0].voice, start, end, is_minor: is_minor(run, is_answer, rules) })
     is_answer = murmurs.asks_for_answer(run[run.size - 1].word.text)

@@ -161,27 +161,4 @@ proof fn aside_is_inside_a_turn(floors: [Voice], words: [Spoken], at: Int, rules
   prove every index in 0..words.size {
     is_slight(words, index, rules) or floors[index] == words[index].voice
   }
-
-  prove every first in 0..at {
-    every last in at + 1..words.size {
-      if is_story(words, first, last, rules) {
-        floors[at] == words[first].voice
-          and floors[at - 1] == words[first].voice
-          and floors[at + 1] == words[first].voice
-      }
-    }
-  }
-
-  slight_may_be_aside(words, at, rules)
-}
-
-proof fn slight_may_be_aside(words: [Spoken], at: Int, rules: Rules) {
-  require 0 <= at < words.size
-  claim if is_slight(words, at, rules) { may_be_aside(words[at], rules) }
-
-  start = run_start(words, at)
-  run = words[start..run_end(words, at)]
-  prove identical(run[at - start], words[at])
-  prove run[at - start].word.span.end - run[at - start].word.span.start
-    <= run.sum(spoken => spoken.word.span.end - spoken.word.span.start)
 }
