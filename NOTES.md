@@ -10,9 +10,9 @@
 ## Rules that must always hold
 1. Every word appears exactly once in the archival transcript, in order of time.
 2. A word that overlaps a closed passage at all is absent from the public transcript.
-3. Every other word appears exactly once in the public transcript.
-4. A word goes to the speaker who overlaps it most. When two fit equally well, or nobody fits, it's marked uncertain and listed, and never guessed.
-5. Brief murmurs and brief stretches of uncertain words, however many come in a row, don't end a turn if the same speaker says more than a brief murmur both before and after them. Nothing else stays inside another's turn. Staying there never changes whose a word is: rule 4 alone decides that, and a word that it doesn't give to the storyteller is shown in brackets with its own label. So a murmur is shown as the storyteller's own word exactly when the storyteller's records overlap it most.
+3. Every other word appears exactly once in the public transcript. Each closed passage has exactly one notice there, even if it overlaps another or holds no words, below all that was said before it and above all that was said after.
+4. A word goes to the speaker who overlaps it most. When two fit equally well, or nobody fits, it's marked uncertain and listed with everyone in the tie, and never guessed.
+5. Brief murmurs and brief stretches of uncertain words, however many come in a row, don't end a turn if the same speaker says more than a brief murmur both before and after them. A murmur that answers a question counts as saying more, and a gap in the public transcript ends any turn. Nothing else stays inside another's turn. Staying there never changes whose a word is: rule 4 alone decides that, and a word that it doesn't give to the storyteller is shown in brackets with its own label. So a murmur is shown as the storyteller's own word exactly when the storyteller's records overlap it most.
 6. A row that can't be understood stops the run before anything is written. It's never skipped.
 
 ## Other rules
@@ -23,8 +23,7 @@
 - A speaker's records are added up over a word, and time that two of them share counts once. Names are compared exactly, after trimming spaces.
 - A murmur is a run of words that are all in src/murmurs.stet's lists or given by `--murmur`, ignoring case, punctuation and repeated letters. Its length is the sum of its words' lengths.
 - A murmur right after a question mark is an answer, and gets a turn. That doesn't apply after "eh?", "hein?", "know?" or "right?".
-- Three seconds of silence start a new paragraph, with the speaker's name again.
-- A gap in the public transcript ends a turn. Each closed passage gets its own notice, even if it overlaps another.
+- Three seconds of silence start a new paragraph, with the speaker's name again, unless a word in brackets is what breaks the silence.
 - A row is refused if a needed cell is blank or has a control character, if any cell holds a line break, or if it ends before it starts. So is a closed passage with no length. An empty line is ignored, and so is a row with a blank cell for each column. Any other row must have as many cells as the header.
 - A run warns, and still succeeds, if a closed passage holds no words, or if a future `--as-of` opens a passage that's closed today.
 - A new archival.txt or uncertain.csv can be read only by its owner. A file that's replaced keeps its permissions.

@@ -46,12 +46,26 @@ Each run replaces these files, so make corrections in the inputs or in a copy.
 - **public.txt** leaves out any word that overlaps a closed passage at all, and marks the gap.
 - **uncertain.csv** is for staff. It gives each uncertain word's line in the words file, its times, and who might have said it. A closed word is shown as `[closed]`.
 
-A word goes to the speaker who overlaps it most. If there's a tie, or nobody overlaps it, it's marked `Uncertain`. A brief murmur ("mm-hmm", "ouais"), or a brief stretch of uncertain words, stays in `[brackets]` inside a turn if the same speaker goes on after it.
+A word goes to the speaker who overlaps it most. If there's a tie, or nobody overlaps it, it's marked `Uncertain`. A brief murmur ("mm-hmm", "ouais"), or a brief stretch of uncertain words, stays in `[brackets]` inside a turn if the same speaker goes on after it. A murmur is attributed like any other word, so one that the storyteller's records overlap most is shown as the storyteller's own.
 
 ## What's proved and what's tested
 Proved, for any words, speakers and passages:
-- Sorting the words and grouping them into turns keeps each word exactly once, in order of time.
-- The public turns hold no word that overlaps a passage still closed on the given day, and hold every other word exactly once.
-- A word is given to a speaker when, and only when, that speaker overlaps it and does so more than anyone else. Otherwise it's uncertain. Merging a speaker's records neither adds time nor loses any. Gathering each speaker's records, and measuring one record's overlap with a word, are only tested.
+- **Order.** Sorting the words and grouping them into turns keeps each word exactly once, in order of time, with the speaker that it was given. Words that start together keep their order.
+- **Speakers.** A word is given to a speaker when, and only when, that speaker's records cover some of it, and more than anyone else's do. Time that two of a speaker's records share counts once. Otherwise the word is uncertain, and names everyone who ties for the most, once each, and nobody else.
+- **Turns.** Any number of brief murmurs and brief uncertain stretches stay inside a turn if the same speaker says more on both sides of them. Every other change of speaker starts a turn, and nothing else does but a gap in the public transcript. A turn opens and closes with its own speaker's words.
+- **Closed words.** The public turns hold no word that overlaps a passage still closed on the given day, and hold every other word exactly once.
+- **Gaps.** Each passage that's still closed has exactly one gap among the public turns, in order of time, and there are no other gaps. Every word above a gap ends by the time its passage starts, and no word below it starts before the passage ends.
+- **Refusals.** No file is changed until all three inputs have been accepted.
 
-Only tested: reading the files, finding today's date, which interruptions stay inside a turn, the list of uncertain words, and writing the turns out as text and files. One test reads all three files back and compares them with a separate model of the spec, on generated interviews. Another runs a million words, which takes about 3 seconds and 420 MB.
+The first five are about the records that were read and the turns that are made of them, before those become text. They don't rule out a crash, such as running out of memory. The proof about turns takes on trust which words are murmurs, and which end a question.
+
+Only tested:
+- Reading the files and options, which includes refusing each bad row and skipping none, and finding today's date.
+- Recognizing murmurs and questions.
+- Handing the right records to each proved step, and writing the results out: labels, brackets, braces, paragraphs, notices, and all of uncertain.csv, including its masking of closed words.
+- Saving: each file is whole after a kill, a power loss or a failing disk, public.txt is replaced first, and two runs at once don't mix their files.
+- That the public transcript is the same as if the closed words had never been said.
+
+src/model.tests compares both transcripts in full, and every cell of the list, with a separate model of the spec. It does so on small, crowded interviews and on long conversations, both generated. One script runs 200,000 murmurs in a row, and another a million words, which takes about 3 seconds and 420 MB.
+
+Checked at run time: the program can reach only the files that package.stet lists.
