@@ -55,7 +55,7 @@ Proved, for any words, speakers and passages:
 - **Turns.** Any number of brief murmurs and brief uncertain stretches stay inside a turn if the same speaker says more on both sides of them. Every other change of speaker starts a turn, and nothing else does but a gap in the public transcript. A turn opens and closes with its own speaker's words.
 - **Closed words.** The public turns hold no word that overlaps a passage still closed on the given day, and hold every other word exactly once.
 - **Gaps.** Each passage that's still closed has exactly one gap among the public turns, in order of time, and there are no other gaps. Every word above a gap ends by the time its passage starts, and no word below it starts before the passage ends.
-- **Refusals.** No file is changed until all three inputs have been accepted.
+- **Refusals.** No file is changed until three inputs have been read and none was refused. Which rows get a file refused is only tested.
 
 The first five are about the records that were read and the turns that are made of them, before those become text. They don't rule out a crash, such as running out of memory. The proof about turns takes on trust which words are murmurs, and which end a question.
 

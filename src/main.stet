@@ -54,6 +54,9 @@ fn read_records<T: Owned>(
   file: cli.File,
   parse: fn(Str) -> List<T> fails records.Invalid,
 ) -> List<T> {
+  // A file that's missing is never taken for an empty one.
+  claim if succeeds { io.read returned _ }
+
   bytes = io.read(file.path()) catch e { fail Failure.refused(e.unquoted()) }
   text = bytes.utf8() else fail Failure.refused("{file.text()}: save this file as UTF-8")
   parse(text) catch e {
