@@ -95,6 +95,16 @@ test "a passage that closes nothing gets a warning" with scenarios {
   })
 }
 
+test "a run that publishes a passage and then fails to write still gives its warning"
+    with scenarios {
+  with_example(() => {
+    write_file("out/archival.txt/in_the_way", "")
+    outcome = run_command("{command} --as-of 2046-01-01")
+    expect outcome.exit_code == 3 and output("public.txt").contains("forgave")
+    expect outcome.stderr.contains("turns: warning: closed, line 2: ")
+  })
+}
+
 test "options change what counts as a brief murmur" with scenarios {
   with_example(() => {
     expect run_command("{command} --brief 399ms").exit_code == 0
