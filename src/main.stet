@@ -119,6 +119,9 @@ fn run(options: Options) {
     read_records.calls.size == 3 and read_records never failed and check_inputs_are_safe returned _
   }
 
+  // A run may be cut short once public.txt is out, so its warnings can't wait until the end.
+  claim before save(_, _) { warn_of_slips returned _ }
+
   words = read_records(options.words, records.read_words)
   segments = read_records(options.speakers, records.read_segments)
   passages = read_records(options.closed, records.read_passages)
