@@ -90,7 +90,7 @@ fn save(path: Path, contents: fn(Output) -> Text) {
   for output in Output.all { folder.save(output.file, contents(output), output.mode) }
 }
 
-// Points out what's valid, but may be a slip that has published a closed passage.
+// Points out what's valid, but may be a slip that publishes a closed passage.
 fn warn_of_slips(
   file: cli.File,
   passages: [records.Passage],
@@ -106,9 +106,7 @@ fn warn_of_slips(
         io.print_error("{place}: this passage holds no words, so check its times")
       }
     } else if now <= passage.until {
-      io.print_error(
-        "{place}: public.txt shows this passage, which is closed through {passage.until}"
-      )
+      io.print_error("{place}: --as-of opens this passage, which is closed through {passage.until}")
     }
   }
 }
@@ -127,6 +125,8 @@ fn run(options: Options) {
   passages = read_records(options.closed, records.read_passages)
   check_inputs_are_safe(options)
   day = options.as_of else today()
+  warn_of_slips(options.closed, passages, words, day)
+
   rules = turns.Rules {
     brief: options.brief.micros() * 1000,
     murmurs: murmurs.Vocabulary.new(options.murmur),
@@ -142,7 +142,6 @@ fn run(options: Options) {
     fail Failure.write_failed("{e.unquoted()}, so the output may be incomplete or out of date")
   }
 
-  warn_of_slips(options.closed, passages, words, day)
   uncertain = spoken.count(each => each.voice is :uncertain(_))
   hidden = words.count(word => access.is_hidden(word.span, closed))
   Console.print(

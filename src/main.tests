@@ -79,7 +79,7 @@ test "a day in the future gets a warning if it opens a passage" with scenarios {
     expect run_command("{command} --as-of 2045-12-31").stderr == ""
     expect run_command("{command} --as-of 2046-01-01") == CommandResult {
       stdout: "36 words: 1 uncertain, 0 closed as of 2046-01-01\n",
-      stderr: "turns: warning: closed, line 2: public.txt shows this passage, which is closed "
+      stderr: "turns: warning: closed, line 2: --as-of opens this passage, which is closed "
         + "through 2045-12-31\n",
     }
   })
