@@ -116,6 +116,24 @@ test "options change what counts as a brief murmur" with scenarios {
   })
 }
 
+test "a name is one speaker's, however its accents are stored" with scenarios {
+  with_example(() => {
+    expect run_command("{command} --as-of 2020-01-07").exit_code == 0
+    before = outputs()
+
+    decomposed = "The\u{301}re\u{300}se"
+    write_file(
+      "speakers",
+      each(
+        speakers_file.replace("13.7,Thérèse", "13.7,{decomposed}"),
+        concat([speakers_file, "2.3,4.9,{decomposed}\n"]),
+      ),
+    )
+    expect run_command("{command} --as-of 2020-01-07").exit_code == 0
+    expect outputs() == before
+  })
+}
+
 test "a murmur is shown as the storyteller's only if her records overlap it most" with scenarios {
   with_example(() => {
     // The murmur lasts from 5.0 to 5.4.

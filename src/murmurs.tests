@@ -9,6 +9,13 @@ test "words that say something aren't murmurs" {
 
 test "a project can add its own murmurs" { expect Vocabulary.new(["ᐄ", "ēhē"]).has("Ēhē. ᐄ") }
 
+test "an accent may be part of its letter, or a mark after it" {
+  expect Vocabulary.new([]).has(each("Voila\u{300}.", "C'est c\u{327}a."))
+  spellings = ["tâpwê", "ta\u{302}pwe\u{302}"]
+  vocabulary = Vocabulary.new([each(spellings)])
+  expect vocabulary.has(each(spellings)) and not vocabulary.has("tapwe")
+}
+
 test "a question asks for an answer, unless it's a tag" {
   expect asks_for_answer(each("there?", "there?\"", "?", "là ? »"))
   expect not asks_for_answer(each("there.", "eh?", "hein ?", "know?", "t?ka"))
