@@ -23,7 +23,7 @@ pub fn Vocabulary.has(self, text: Str) -> Bool {
 // Drops case, punctuation and repeated letters, since "Mm-hmm." and "mhm" are the same sound.
 fn key(word: Str) -> Text {
   var kept = "", previous = ' '
-  for char in unicode.lower(word).chars {
+  for char in unicode.nfc(unicode.lower(word)).chars {
     if char != previous and (unicode.is_letter(char) or char.is_digit()) {
       kept.push_char(char)
       previous = char

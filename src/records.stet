@@ -23,8 +23,9 @@ pub fn read_words(text: Str) -> List<Word> {
   read_rows(text, "word").map(row => Word { span: row.span, text: row.value, line: row.line })
 }
 
+// An é may be stored as one character or two, and that mustn't make two people of one.
 pub fn read_segments(text: Str) -> List<Segment> {
-  read_rows(text, "speaker").map(row => Segment { span: row.span, speaker: row.value })
+  read_rows(text, "speaker").map(row => Segment { span: row.span, speaker: unicode.nfc(row.value) })
 }
 
 pub fn read_passages(text: Str) -> List<Passage> {
