@@ -16,6 +16,10 @@ test "an accent may be part of its letter, or a mark after it" {
   expect vocabulary.has(each(spellings)) and not vocabulary.has("tapwe")
 }
 
+test "murmurs may be joined by a dash, an ellipsis or a no-break space" {
+  expect Vocabulary.new([]).has(each("Um-hmm.", "Oui-oui", "Oh—yeah", "Yeah...yeah", "Ah\u{a0}bon"))
+}
+
 test "a question asks for an answer, unless it's a tag" {
   expect asks_for_answer(each("there?", "there?\"", "?", "là ? »"))
   expect not asks_for_answer(each("there.", "eh?", "hein ?", "know?", "t?ka"))
@@ -24,4 +28,8 @@ test "a question asks for an answer, unless it's a tag" {
 test "in a record of several words, the last one says whether it's a tag" {
   expect not asks_for_answer(each("you know?", "It was cold, eh?", "frette, hein ? »"))
   expect asks_for_answer(each("Eh, did you go?", "right there ?"))
+}
+
+test "a tag may follow a dash or a no-break space" {
+  expect not asks_for_answer(each("cold—eh?", "frette,\u{a0}hein\u{a0}?"))
 }
