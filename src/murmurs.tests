@@ -33,3 +33,39 @@ test "in a record of several words, the last one says whether it's a tag" {
 test "a tag may follow a dash or a no-break space" {
   expect not asks_for_answer(each("cold—eh?", "frette,\u{a0}hein\u{a0}?"))
 }
+
+table Token | text: Str  | is_murmur: Bool | is_tag: Bool {
+  um        | "Um"       | true            | false
+  hmm       | "hmm"      | true            | false
+  uh_huh    | "uh-huh"   | true            | false
+  oui       | "OUI"      | true            | false
+  voila     | "voilà"    | true            | false
+  daccord   | "d’accord" | true            | false
+  right     | "right"    | true            | true
+  hein      | "hein"     | false           | true
+  im        | "I'm"      | false           | false
+  no        | "no"       | false           | false
+  year      | "1952"     | false           | false
+}
+
+table Joint | text: Str {
+  space     | " "
+  no_break  | "\u{a0}"
+  narrow    | "\u{202f}"
+  hyphen    | "-"
+  dashes    | "--"
+  em_dash   | "—"
+  comma     | ","
+  dots      | "..."
+  ellipsis  | "… "
+}
+
+test "a record is judged by its words, whatever joins them" (
+  before: List<(Token, Joint)>,
+  last: Token,
+) {
+  text = before.map(((token, joint)) => "{token.text}{joint.text}").join("") + last.text
+  are_murmurs = last.is_murmur and before.all(((token, _)) => token.is_murmur)
+  expect Vocabulary.new([]).has(text) == are_murmurs
+  expect asks_for_answer("{text}?") == not last.is_tag
+}
