@@ -21,7 +21,7 @@
 - A word with no length is an instant. It's closed if it's in or on the edge of a closed passage, and it fits every speaker whose record it's in or on the edge of.
 - Words that start together keep their order in the file.
 - A speaker's records are added up over a word, and time that two of them share counts once. Names are compared exactly, apart from spaces at their ends and whether an accented letter is stored as one character or two.
-- A murmur is a run of words that are all in src/murmurs.stet's lists or given by `--murmur`, ignoring case, punctuation, repeated letters and how accents are stored. Its length is the sum of its words' lengths.
+- A murmur is a run of words that are all in src/murmurs.stet's lists or given by `--murmur`, ignoring case, punctuation, repeated letters and how accents are stored. Several may be joined by dashes, commas or dots, as in "um-hmm". Its length is the sum of its words' lengths.
 - A murmur right after a question mark is an answer, and gets a turn. That doesn't apply after "eh?", "hein?", "know?" or "right?".
 - Three seconds of silence start a new paragraph, with the speaker's name again, unless a word in brackets is what breaks the silence.
 - A row is refused if a needed cell is blank or has a control character, if any cell holds a line break, or if it ends before it starts. So is a closed passage with no length. An empty line is ignored, and so is a row with a blank cell for each column. Any other row must have as many cells as the header.

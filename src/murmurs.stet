@@ -11,13 +11,25 @@ pub type Vocabulary { keys: Set<Text> }
 // Returns the English and French murmurs, and every word of `extra`.
 pub fn Vocabulary.new(extra: [Text]) -> Vocabulary {
   var keys = Set<Text>()
-  for word in "{english} {french} {extra.join(" ")}".words() { keys.add(key(word)) }
+  for word in unicode.words("{english} {french} {extra.join(" ")}") { keys.add(key(word)) }
   Vocabulary { keys }
 }
 
 // One record may hold several words, as in "I see", or nothing but punctuation.
 pub fn Vocabulary.has(self, text: Str) -> Bool {
-  text.words().map(word => key(word)).all(each => each.is_empty() or @keys.has(each))
+  unicode.words(text).all(word => {
+    @keys.has(key(word)) or part_keys(word).all(each => @keys.has(each))
+  })
+}
+
+// Takes apart words that are run together, as in "um-hmm". An apostrophe parts nothing, or "I'm"
+// would be "I" and "mm".
+fn part_keys(text: Str) -> List<Text> {
+  parts = unicode.split_where(text, char => {
+    char.is_space() or char is ',' | '.' | '…' or unicode.category(char) == :dash_punctuation
+  })
+
+  parts.map(part => key(part)).filter(each => not each.is_empty())
 }
 
 // Drops case, punctuation and repeated letters, since "Mm-hmm." and "mhm" are the same sound.
@@ -36,6 +48,6 @@ fn key(word: Str) -> Text {
 // Says whether a record ends a question. A tag, as in "It was cold, eh?", only invites a murmur.
 pub fn asks_for_answer(text: Str) -> Bool {
   (question, some(after)) = text.cut_last('?') else return false
-  last_word = question.words().filter(word => not key(word).is_empty()).last() else ""
-  key(after).is_empty() and key(last_word) is not "eh" | "hein" | "know" | "right"
+  last_word = part_keys(question).last() else ""
+  key(after).is_empty() and last_word is not "eh" | "hein" | "know" | "right"
 }
