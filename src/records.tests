@@ -95,3 +95,18 @@ test "a damaged file is read or refused, with no panic or hang" (position: u8, n
   )
   expect count <= 1
 }
+
+test "commas in the cells don't hide the separator that the header has" {
+  heading = "note (qui, quoi, où, quand, pourquoi)"
+  expect read_passages("start;end;until;{heading}\n9;11,5;2045-12-31;a\n").size == 1
+  expect read_words(
+    "start;end;word\n0,5;1,0;Nous\n1,0;1,5;\"partis\n1,5;2,0;hier\n"
+  ) fails Invalid { line: 3, message: "a quote isn't closed" }
+}
+
+test "a bad header is refused with its own line" {
+  expect read_words("\n\n{each("start,end,wrod", "start,end,word,\"a\nb\"")}\n") fails Invalid {
+    line: 3,
+    ..,
+  }
+}
