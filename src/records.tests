@@ -110,3 +110,64 @@ test "a bad header is refused with its own line" {
     ..,
   }
 }
+
+type Few = Int where 0 <= it <= 3
+type RowCount = Int where 0 <= it <= 25
+
+table Dialect | separator: Str | point: Str {
+  commas      | ","            | "."
+  semicolons  | ";"            | ","
+  tabs        | "\t"           | "."
+}
+
+table Note | text: Str {
+  plain    | "note"
+  commas   | "a, b, c, d, e, f, g, h"
+  semis    | "a; b; c; d; e; f; g; h"
+  bars     | "a | b | c | d | e | f | g | h"
+}
+
+// A words file as a spreadsheet might save it. Each of `others` is a column's heading and its
+// cells.
+data Sheet {
+  dialect: Dialect,
+  empty_lines: Few,
+  others: List<(Note, Note)>,
+  turned: Few,
+  rows: RowCount,
+}
+
+fn Sheet.line(self, cells: [Text]) -> Text {
+  separator = @dialect.separator
+  quoted = cells.map(cell => if cell.contains(separator) { "\"{cell}\"" } else { cell })
+  first = @turned % cells.size
+  (quoted[first..] + quoted[..first]).join(separator)
+}
+
+fn Sheet.lines(self) -> List<Text> {
+  var lines: List<Text> = List.filled(@empty_lines, "")
+  headings = List.filled_by(@others.size, at => "{@others[at].0.text} {at}")
+  lines.push(@line(["start", "end", "word"] + headings))
+  for row in 0..@rows {
+    cells: List<Text> = ["{row}{@dialect.point}2", "{row}{@dialect.point}7", "w{row},"]
+    lines.push(@line(cells + @others.map(((_, cell)) => "{cell.text}")))
+  }
+
+  lines
+}
+
+test "a sheet gives its words, whatever else it holds" (sheet: Sheet) {
+  expect read_words(sheet.lines().join("\n")) == List.filled_by(sheet.rows, row => Word {
+    span: tenths(row * 10 + 2, row * 10 + 7),
+    text: "w{row},",
+    line: sheet.empty_lines + row + 2,
+  })
+}
+
+test "a sheet with one damaged line is refused at that line" (sheet: Sheet, row: RowCount) {
+  var lines = sheet.lines()
+  at = sheet.empty_lines + row % (sheet.rows + 1)
+  lines[at] =
+    each("\"{lines[at]}", "{lines[at]}\"", lines[at].replace(sheet.dialect.separator, " "))
+  expect read_words(lines.join("\n")) fails Invalid { line: at + 1, .. }
+}
