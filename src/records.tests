@@ -171,3 +171,7 @@ test "a sheet with one damaged line is refused at that line" (sheet: Sheet, row:
     each("\"{lines[at]}", "{lines[at]}\"", lines[at].replace(sheet.dialect.separator, " "))
   expect read_words(lines.join("\n")) fails Invalid { line: at + 1, .. }
 }
+
+test "other columns are ignored even if two have one name" {
+  expect read_passages("start,end,until,note,Note\n9,11.5,2045-12-31,a,b\n").size == 1
+}
