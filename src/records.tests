@@ -61,10 +61,9 @@ test "no character that could start a line or steer a terminal gets into a word"
 }
 
 test "a column that's named twice is refused, and not chosen from" {
-  expect read_passages("start,end,until,Until\n1,2,2000-01-01,2090-01-01\n") fails Invalid {
-    line: 1,
-    ..,
-  }
+  expect read_passages(
+    "start,end,until,{each("Until", "start", " END")}\n1,2,2000-01-01,2090-01-01\n"
+  ) fails Invalid { line: 1, .. }
 }
 
 test "a blank row is ignored, unless it has the wrong number of cells" {
@@ -146,7 +145,7 @@ fn Sheet.line(self, cells: [Text]) -> Text {
 
 fn Sheet.lines(self) -> List<Text> {
   var lines: List<Text> = List.filled(@empty_lines, "")
-  headings = List.filled_by(@others.size, at => "{@others[at].0.text} {at}")
+  headings = @others.map(((heading, _)) => "{heading.text}")
   lines.push(@line(["start", "end", "word"] + headings))
   for row in 0..@rows {
     cells: List<Text> = ["{row}{@dialect.point}2", "{row}{@dialect.point}7", "w{row},"]
