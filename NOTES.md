@@ -25,6 +25,7 @@
 - A murmur right after a question mark is an answer, and gets a turn. That doesn't apply after "eh?", "hein?", "know?" or "right?".
 - Three seconds of silence start a new paragraph, with the speaker's name again, unless a word in brackets is what breaks the silence.
 - A row is refused if a needed cell is blank or has a control character, if any cell holds a line break, or if it ends before it starts. So is a closed passage with no length. An empty line is ignored, and so is a row with a blank cell for each column. Any other row must have as many cells as the header.
+- A refusal names the line that's at fault. The header alone decides a file's separator, which may also be a bar. It's refused if it names a needed column twice.
 - A run warns before it writes, and then goes on, if a closed passage holds no words, or if a future `--as-of` opens a passage that's closed today.
 - A new archival.txt or uncertain.csv can be read only by its owner. A file that's replaced keeps its permissions.
 - No output replaces an input or is written through a link. Each file is replaced whole, public.txt first. A run that's cut short may leave the others out of date until it's run again.

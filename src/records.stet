@@ -19,6 +19,11 @@ pub data Invalid { line: Int, message: Text }
 // A row that has a valid span, and something in its file's own column.
 data Row { span: Span, value: Text, line: Int }
 
+// How a file's rows are laid out. `names` has start, end and the file's own `column`, once each.
+data Header { separator: csv.Separator, names: List<Text>, column: Text }
+
+const separators: List<csv.Separator> = [',', ';', '\t', '|']
+
 pub fn read_words(text: Str) -> List<Word> {
   read_rows(text, "word").map(row => Word { span: row.span, text: row.value, line: row.line })
 }
@@ -38,73 +43,96 @@ pub fn read_passages(text: Str) -> List<Passage> {
   })
 }
 
+// Each line is parsed on its own. In plain CSV, two stray quotes make one cell of all the rows
+// between them, which would drop a closed passage, or give closed words the time of an open one.
 fn read_rows(text: Str, column: Str) -> List<Row> {
-  parse_table(text, column) catch csv.ParseError(e) {
-    fail Invalid { line: e.line, message: "{e.kind.message()}" }
-  }
-}
-
-fn parse_table(text: Str, column: Str) -> List<Row> {
-  separator = csv.guess_separator(text)
-  var reader = csv.named_reader(text, separator)
-  check_one_line(reader.names, 1)
-  reader.rename_columns(name => name.trim().lower_ascii())
-  for name in ["start", "end", column] {
-    if not reader.names.any(heading => heading == name) {
-      fail Invalid { line: 1, message: "the header must name the columns start, end and {column}" }
-    }
-  }
-
-  // French spreadsheets write 1,5 and separate cells by semicolons. Elsewhere, 1,500 is ambiguous.
-  has_decimal_commas = separator == ';'
+  lines = text.lines()
+  top = lines.find_where(line => not line.is_empty()) else 0
+  header = read_header(lines.get(top) else "", top + 1, column)
   var rows = List<Row>()
-  while reader.next() {
-    check_one_line(reader.row, reader.line)
-    if reader.row.all(cell => cell.is_blank()) { continue }
-
-    start = read_time(reader, "start", has_decimal_commas)
-    end = read_time(reader, "end", has_decimal_commas)
-    if end < start {
-      fail Invalid { line: reader.line, message: "end is before start" }
+  for index, line in lines {
+    if index > top and not line.is_empty() and header.read_row(line, index + 1) is some(row) {
+      rows.push(row)
     }
-
-    rows.push(Row {
-      span: Span { start, end },
-      value: read_cell(reader, column),
-      line: reader.line,
-    })
   }
 
   rows
 }
 
-// Two stray quotes make one cell of all the rows between them. That's valid CSV, but it would drop
-// a closed passage, or give closed words the time of an open one.
-fn check_one_line(cells: [Text], line: Int) {
-  if cells.any(cell => cell.has('\n') or cell.has('\r')) {
-    fail Invalid { line, message: "a quoted cell runs past the end of the line" }
+// The separator is the one by which the header names the columns, whatever the cells hold.
+fn read_header(text: Str, line: Int, column: Str) -> Header {
+  needed = ["start", "end", column]
+  found = separators.first_where(separator => {
+    names = read_names(text, separator, line) catch _ { return false }
+    needed.all(name => names.has(name))
+  })
+
+  // A guess only decides how a bad header's fault is worded.
+  separator = found else csv.guess_separator(text)
+  names = read_names(text, separator, line)
+  for name in needed {
+    if not names.has(name) {
+      fail Invalid { line, message: "the header must name the columns start, end and {column}" }
+    }
+
+    if names.count(each => each == name) > 1 {
+      fail Invalid { line, message: "two columns are named {name}" }
+    }
   }
+
+  Header { separator, names, column }
 }
 
-fn read_cell(reader: csv.Reader, column: Str) -> Text {
-  cell = unicode.trim(reader.get(column) else panic("the header has this column"))
-  if cell.is_empty() {
-    fail Invalid { line: reader.line, message: "{column} is blank" }
+fn read_names(text: Str, separator: csv.Separator, line: Int) -> List<Text> {
+  split_cells(text, separator, line).map(name => name.trim().lower_ascii())
+}
+
+fn split_cells(text: Str, separator: csv.Separator, line: Int) -> List<Text> {
+  runs_on = "a quoted cell runs past the end of the line"
+  var reader = csv.reader_with_blank_lines(text, separator)
+  _ = reader.next() catch e {
+    fail Invalid {
+      line,
+      message: if e.kind == :unclosed_quote { runs_on } else { "{e.kind.message()}" },
+    }
   }
+
+  if text.has('\r') { fail Invalid { line, message: runs_on } }
+  reader.row
+}
+
+// Returns none for a row of blank cells.
+fn Header.read_row(self, text: Str, line: Int) -> Row? {
+  cells = split_cells(text, @separator, line)
+  if cells.size != @names.size {
+    fail Invalid { line, message: "a row has a different number of cells than the header" }
+  }
+
+  if cells.all(cell => cell.is_blank()) { return none }
+
+  start = @read_time(cells, "start", line)
+  end = @read_time(cells, "end", line)
+  if end < start { fail Invalid { line, message: "end is before start" } }
+  Row { span: Span { start, end }, value: @read_cell(cells, @column, line), line }
+}
+
+fn Header.read_cell(self, cells: [Text], column: Str, line: Int) -> Text {
+  cell = unicode.trim(cells[@names.find(column) else panic("the header has this column")])
+  if cell.is_empty() { fail Invalid { line, message: "{column} is blank" } }
 
   for char in cell.chars {
     if Int(char) is 0..=0x1f | 0x7f..=0x9f | 0x2028 | 0x2029 {
-      fail Invalid { line: reader.line, message: "{column} has a control character" }
+      fail Invalid { line, message: "{column} has a control character" }
     }
   }
 
   cell
 }
 
-fn read_time(reader: csv.Reader, column: Str, has_decimal_commas: Bool) -> Time {
-  cell = read_cell(reader, column)
-  timing.parse(if has_decimal_commas { cell.replace(",", ".") } else { cell }) else fail Invalid {
-    line: reader.line,
-    message: "{column} must be a time, such as 83.25 or 1:23.25",
-  }
+fn Header.read_time(self, cells: [Text], column: Str, line: Int) -> Time {
+  cell = @read_cell(cells, column, line)
+
+  // French spreadsheets write 1,5 and separate cells by semicolons. Elsewhere, 1,500 is ambiguous.
+  timing.parse(if @separator == ';' { cell.replace(",", ".") } else { cell })
+    else fail Invalid { line, message: "{column} must be a time, such as 83.25 or 1:23.25" }
 }

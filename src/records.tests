@@ -83,6 +83,13 @@ test "stray quotes can't swallow rows" {
   }
 }
 
+test "a carriage return can't hide a row either" {
+  expect read_passages(
+    "start,end,until,note\n0,1,2040-01-01,\"a\r5,6,2040-01-01,b\"\n"
+  ) fails Invalid { line: 2, .. }
+  expect read_passages("start,end,until,note\r0,1,2040-01-01,a\r") fails Invalid { line: 1, .. }
+}
+
 test "a damaged file is read or refused, with no panic or hang" (position: u8, new_byte: u8?) {
   var input = copy "start,end,until,note\n0.5,1:02:03.5,2040-01-01,\"a, b\"\n".bytes
   index = Int(position) % input.size
@@ -100,7 +107,7 @@ test "commas in the cells don't hide the separator that the header has" {
   expect read_passages("start;end;until;{heading}\n9;11,5;2045-12-31;a\n").size == 1
   expect read_words(
     "start;end;word\n0,5;1,0;Nous\n1,0;1,5;\"partis\n1,5;2,0;hier\n"
-  ) fails Invalid { line: 3, message: "a quote isn't closed" }
+  ) fails Invalid { line: 3, message: "a quoted cell runs past the end of the line" }
 }
 
 test "a bad header is refused with its own line" {
