@@ -43,6 +43,13 @@ ln -s public.txt linked/archival.txt
 expect_exit 3 "$PROGRAM" words.csv speakers.csv closed.csv --out linked
 test "$(grep -c secret linked/public.txt)" = 0
 
+# A summary that can't be printed is a failed write like any other, but the files are whole.
+if [ -w /dev/full ]; then
+  expect_exit 3 sh -c '"$0" words.csv speakers.csv closed.csv --out logged > /dev/full' "$PROGRAM"
+  expect_text err 'turns: the files were written'
+  cmp logged/public.txt new/folder/public.txt
+fi
+
 expect_exit 2 "$PROGRAM" words.csv speakers.csv missing.csv --out new/folder
 expect_text err 'no such file or folder'
 
