@@ -144,10 +144,12 @@ fn run(options: Options) {
 
   uncertain = spoken.count(each => each.voice is :uncertain(_))
   hidden = words.count(word => access.is_hidden(word.span, closed))
-  Console.print(
+  io.write_stdout(
     "{words.size.with_noun("word")}: {uncertain.with_commas()} uncertain, "
-      + "{hidden.with_commas()} closed as of {day}"
-  )
+      + "{hidden.with_commas()} closed as of {day}\n"
+  ) catch e {
+    fail Failure.write_failed("the files were written, but the summary wasn't: {e.unquoted()}")
+  }
 }
 
 // Prints the message on standard error, with any control characters escaped, and returns the code.
