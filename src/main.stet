@@ -117,6 +117,13 @@ fn run(options: Options) {
     read_records.calls.size == 3 and read_records never failed and check_inputs_are_safe returned _
   }
 
+  // A file that's refused is never taken for an empty one.
+  claim before save(_, _) {
+    records.read_words returned _
+      and records.read_segments returned _
+      and records.read_passages returned _
+  }
+
   // A run may be cut short once public.txt is out, so its warnings can't wait until the end.
   claim before save(_, _) { warn_of_slips returned _ }
 
