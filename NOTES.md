@@ -6,13 +6,20 @@
 3. **May the public know that a passage is closed?** The public transcript marks the gap with the passage's times and date. It doesn't say who spoke, or how many words.
 4. **What do the input files look like?** The spec doesn't say, so they're the CSV files that README.md describes.
 5. **Should a murmur be flagged when the storyteller's records overlap it most?** It isn't. The spec assigns words by overlap, so a listener's "mm-hmm" reads as the storyteller's if the speakers file misses it or covers less of it. Correcting the speakers file moves it.
+6. **Should a likely slip in the closed passages stop the run?** It doesn't, so the words that were meant to be closed are published. A passage that holds no words only gets a warning, as when a spreadsheet turns `25:30` into `25:30:00`. One whose date has passed opens with no warning, even if 1945 was typed for 2045. The alternative is to refuse these unless an option allows them.
+7. **Should a refused run withdraw the old public.txt?** It doesn't. If the row that closes a new passage is refused, the old transcript still shows that passage until the row is mended and the command is run again.
+8. **Is punctuation enough to tell an answer from a murmur?** It's all that's used. The "Yes." after "is that right?" stays in brackets in the interviewer's turn. A murmur gets a turn, and so breaks a story, after a listener's "Really?", a doubtful "Smith(?)", an unlisted tag such as "tsé?", or a "?" that's a record of its own. Every word keeps its speaker either way.
+9. **Should "I" and "my" count as murmurs on their own?** They do, for the sake of "I see" and "oh my". So if a murmur follows a story's first word, as in "My / mm / father left", each gets a turn. The alternative is to list whole phrases.
+10. **Are "Paul" and "paul" one speaker?** They're two, with no warning.
+11. **How should a word that has braces of its own be shown?** As it's given, so an open `{laughs}` looks closed in archival.txt. The public transcript is right either way. The alternative is another mark for closed words.
+12. **Should a long silence start a paragraph even if a murmur breaks it?** It doesn't, so after a ten-minute break and the interviewer's "Okay.", the story goes on with no new time shown.
 
 ## Rules that must always hold
 1. Every word appears exactly once in the archival transcript, in order of time.
 2. A word that overlaps a closed passage at all is absent from the public transcript.
 3. Every other word appears exactly once in the public transcript. Each closed passage has exactly one notice there, even if it overlaps another or holds no words, below all that was said before it and above all that was said after.
 4. A word goes to the speaker who overlaps it most. When two fit equally well, or nobody fits, it's marked uncertain and listed with everyone in the tie, and never guessed.
-5. Brief murmurs and brief stretches of uncertain words, however many come in a row, don't end a turn if the same speaker says more than a brief murmur both before and after them. A murmur that answers a question counts as saying more, and a gap in the public transcript ends any turn. Nothing else stays inside another's turn. Staying there never changes whose a word is: rule 4 alone decides that, and a word that it doesn't give to the storyteller is shown in brackets with its own label. So a murmur is shown as the storyteller's own word exactly when the storyteller's records overlap it most.
+5. Brief murmurs and brief stretches of uncertain words, however many come in a row, don't end a turn if the same speaker says more than a brief murmur both before and after them. A murmur that answers a question counts as saying more, unless it's uncertain, and a gap in the public transcript ends any turn. Nothing else stays inside another's turn. Staying there never changes whose a word is: rule 4 alone decides that, and a word that it doesn't give to the storyteller is shown in brackets with its own label. So a murmur is shown as the storyteller's own word exactly when the storyteller's records overlap it most.
 6. A row that can't be understood stops the run before anything is written. It's never skipped.
 
 ## Other rules
@@ -22,10 +29,11 @@
 - Words that start together keep their order in the file.
 - A speaker's records are added up over a word, and time that two of them share counts once. Names are compared exactly, apart from spaces at their ends and whether an accented letter is stored as one character or two.
 - A murmur is a run of words that are all in src/murmurs.stet's lists or given by `--murmur`, ignoring case, punctuation, repeated letters and how accents are stored. Several may be joined by dashes, commas or dots, as in "um-hmm". Its length is the sum of its words' lengths.
-- A murmur right after a question mark is an answer, and gets a turn. That doesn't apply after "eh?", "hein?", "know?" or "right?".
+- A murmur right after a question mark is an answer, and gets a turn. That doesn't apply to an uncertain one, or after "eh?", "hein?", "know?" or "right?".
 - Three seconds of silence start a new paragraph, with the speaker's name again, unless a word in brackets is what breaks the silence.
 - A row is refused if a needed cell is blank or has a control character, if any cell holds a line break, or if it ends before it starts. So is a closed passage with no length. An empty line is ignored, and so is a row with a blank cell for each column. Any other row must have as many cells as the header.
 - A refusal names the line that's at fault. The header alone decides a file's separator, which may also be a bar. It's refused if it names a needed column twice.
 - A run warns before it writes, and then goes on, if a closed passage holds no words, or if a future `--as-of` opens a passage that's closed today.
+- A run whose summary can't be printed exits with 3, though its files are written.
 - A new archival.txt or uncertain.csv can be read only by its owner. A file that's replaced keeps its permissions.
 - No output replaces an input or is written through a link. Each file is replaced whole, public.txt first. A run that's cut short may leave the others out of date until it's run again.
