@@ -95,6 +95,35 @@ test "a passage that closes nothing gets a warning" with scenarios {
   })
 }
 
+// "Then he drank." is said from 25:29 to 25:32.
+fn write_confidence(passages: Str) {
+  write_file("words", "start,end,word\n1529,1530,Then\n1530,1531,he\n1531,1532,drank.\n")
+  write_file("speakers", "start,end,speaker\n1529,1532,Ann\n")
+  write_file("closed", "start,end,until\n{passages}")
+}
+
+// A spreadsheet saved 25:30 and 25:32 like this.
+const slipped_row = "25:30:00,25:32:00,2045-12-31\n"
+
+fn empty_refusal(line: Int) -> Text {
+  "turns: closed, line {line}: this passage holds no words, so check its times, "
+    + "or give --allow-empty if it's a song or a silence\n"
+}
+
+test "a closed passage that holds no words stops the run" with scenarios {
+  with_example(() => {
+    (passages, line) = each(
+      (slipped_row, 2),
+      ("25:30,25:32,2045-12-31\n{slipped_row}0,1,2045-12-31\n", 3),
+      ("25:32,25:33,2020-01-01\n", 2),
+    )
+    write_confidence(passages)
+    expect run_command("{command} --as-of 2020-01-01")
+      == CommandResult { exit_code: 2, stderr: empty_refusal(line) }
+    expect Output.all.all(each => read_file("out/{each.file}") is none)
+  })
+}
+
 test "a run that publishes a passage and then fails to write still gives its warning"
     with scenarios {
   with_example(() => {
