@@ -181,6 +181,13 @@ spec fn may_precede(above: Block, below: Block) -> Bool {
   }
 }
 
+// Each passage that's closed on `day` keeps at least one word from the public.
+pub spec fn all_hold_words(passages: [Passage], words: [Spoken], day: time.Date) -> Bool {
+  every passage in passages {
+    passage.until < day or any spoken in words { not is_clear_of(spoken.word.span, passage.span) }
+  }
+}
+
 spec fn is_open(word: Span, passages: [Passage], day: time.Date) -> Bool {
   every passage in passages { passage.until < day or is_clear_of(word, passage.span) }
 }

@@ -21,6 +21,7 @@ data Options {
   as_of: time.Date?,   // the day of publication, as YYYY-MM-DD, if it isn't today
   brief: Brief = 2s,   // the longest interruption that can stay inside a turn
   murmur: List<Text>,  // a word to treat as a murmur, beside the English and French ones
+  allow_empty: Bool,   // go on even if a closed passage holds no words, as for a song or a silence
 }
 
 Options is cli.Cli {
@@ -126,6 +127,11 @@ fn run(options: Options) {
 
   // A run may be cut short once public.txt is out, so its warnings can't wait until the end.
   claim before save(_, _) { warn_of_slips returned _ }
+
+  // Unless it's allowed, nothing is published while a closed passage holds no words.
+  claim before access.public_blocks(spoken, passages, day, _) {
+    options.allow_empty or access.all_hold_words(passages, spoken, day)
+  }
 
   words = read_records(options.words, records.read_words)
   segments = read_records(options.speakers, records.read_segments)

@@ -226,9 +226,11 @@ fn read_back(transcript: Str) -> List<Seen> {
   seen
 }
 
-// Runs the command, and returns what it printed.
+const command = "words speakers closed -o out --as-of 2020-01-01"
+
+// Runs the command, and returns what it printed. A drawn passage often holds no words.
 fn Interview.transcribe(self) -> Text {
-  outcome = run_command("words speakers closed -o out --as-of 2020-01-01 --brief {@brief * 500}ms")
+  outcome = run_command("{command} --allow-empty --brief {@brief * 500}ms")
   expect outcome.exit_code == 0
   outcome.stdout
 }
@@ -267,6 +269,30 @@ fn check_closed_words_leave_no_trace(interview: Interview) {
   write_file("words", kept.join("\n"))
   _ = interview.transcribe()
   expect output("public.txt") == before
+}
+
+// Returns the lines of the closed passages that hold no words.
+fn Interview.empty_lines(self) -> List<Int> {
+  var lines = List<Int>()
+  for index, (at, until) in @passages() {
+    holds_word = @words.any(word => ticks(word.at).any(tick => at.holds(tick, word.at)))
+    if until.is_closed and not holds_word { lines.push(index + 2) }
+  }
+
+  lines
+}
+
+fn check_empty_passage_is_refused(interview: Interview) {
+  interview.write_files()
+  outcome = run_command(command)
+  if interview.empty_lines().first() is some(line) {
+    expect outcome.exit_code == 2 and outcome.stderr.starts_with("turns: closed, line {line}: ")
+    expect ["public.txt", "archival.txt", "uncertain.csv"].all(name => {
+      read_file("out/{name}") is none
+    })
+  } else {
+    expect outcome.exit_code == 0
+  }
 }
 
 type Start = Int where 0 <= it <= 14
@@ -357,4 +383,9 @@ test "the public transcript is the same as if closed words were never said" (cro
 test "closed words leave no trace in a long conversation either" (seed: u32) with scenarios {
   set_time_limit(120s)
   in_scene(() => check_closed_words_leave_no_trace(conversation(seed)))
+}
+
+test "a run is refused exactly when a closed passage holds no words" (crowded: Crowded)
+    with scenarios {
+  in_scene(() => check_empty_passage_is_refused(crowded.interview()))
 }
