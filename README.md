@@ -25,6 +25,7 @@ Build it with `stet build`, and try the example:
 | `--as-of 2030-01-31` | The day of publication. It's today by default. |
 | `--brief 1.5s` | The longest interruption that can stay inside a turn. It's 2s by default. |
 | `--murmur WORD` | One more word to treat as a murmur. It can be repeated. |
+| `--allow-empty` | Go on, with a warning, even if a closed passage holds no words. It's for a song or a silence. |
 
 It exits with 0 on success, 2 for a bad option or input (nothing is written, and older output stays), and 3 if it couldn't write.
 
@@ -38,6 +39,8 @@ Three UTF-8 CSV files, each with a header. Rows may be in any order, and other c
 | Closed passages | `start,end,until` | `until` is the last closed day, as YYYY-MM-DD. If nothing is closed, give just the header. |
 
 A time is `83.25` (seconds), `1:23.25` or `0:01:23.25`. Cells may be separated by commas, tabs or semicolons, and with semicolons a time may be `83,25`.
+
+A passage that's closed on the day of publication and overlaps no word stops the run, since its times are probably wrong: a spreadsheet may save `25:30` as `25:30:00`. The message names the first such line. `--allow-empty` allows all of them, so read its warnings.
 
 ## Output
 Each run replaces these files, so make corrections in the inputs or in a copy.

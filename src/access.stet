@@ -24,6 +24,15 @@ pub fn is_hidden(word: Span, closed: [Passage]) -> Bool {
   closed.any(passage => passage.span.share_of(word) > 0)
 }
 
+// Returns the passages that are closed on `day` but overlap no word, in the order given.
+pub fn empty_on(passages: [Passage], words: [Spoken], day: time.Date) -> List<Passage> {
+  claim result.is_empty() == all_hold_words(passages, words, day)
+
+  passages.filter(passage => {
+    day <= passage.until and not words.any(spoken => is_hidden(spoken.word.span, [passage]))
+  })
+}
+
 // The turns are built after the closed words are gone, so their shape says nothing of those words.
 pub fn public_blocks(
   words: [Spoken],

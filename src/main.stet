@@ -95,7 +95,7 @@ fn save(path: Path, contents: fn(Output) -> Text) {
 fn warn_of_slips(
   file: cli.File,
   passages: [records.Passage],
-  words: [records.Word],
+  empty: [records.Passage],
   day: time.Date,
 ) {
   // A run that's given its day needs no time zone, and UTC is near enough for a warning.
@@ -103,7 +103,7 @@ fn warn_of_slips(
   for passage in passages {
     place = "turns: warning: {file.text()}, line {passage.line}"
     if day <= passage.until {
-      if not words.any(word => access.is_hidden(word.span, [passage])) {
+      if empty.has(passage) {
         io.print_error("{place}: this passage holds no words, so check its times")
       }
     } else if now <= passage.until {
@@ -138,14 +138,22 @@ fn run(options: Options) {
   passages = read_records(options.closed, records.read_passages)
   check_inputs_are_safe(options)
   day = options.as_of else today()
-  warn_of_slips(options.closed, passages, words, day)
+  spoken = attribution.attribute(words, segments)
+  empty = access.empty_on(passages, spoken, day)
+  if not options.allow_empty and empty.first() is some(passage) {
+    fail Failure.refused(
+      "{options.closed.text()}, line {passage.line}: this passage holds no words, so check its "
+        + "times, or give --allow-empty if it's a song or a silence"
+    )
+  }
+
+  warn_of_slips(options.closed, passages, empty, day)
 
   rules = turns.Rules {
     brief: options.brief.micros() * 1000,
     murmurs: murmurs.Vocabulary.new(options.murmur),
   }
 
-  spoken = attribution.attribute(words, segments)
   closed = access.closed_on(passages, day)
   save(options.out.path(), output => match output {
     :public => documents.public(access.public_blocks(spoken, passages, day, rules), day)

@@ -85,10 +85,10 @@ test "a day in the future gets a warning if it opens a passage" with scenarios {
   })
 }
 
-test "a passage that closes nothing gets a warning" with scenarios {
+test "with --allow-empty, a passage that closes nothing gets a warning" with scenarios {
   with_example(() => {
     write_file("closed", "start,end,until\n0,1,1999-12-31\n9000,11500,2045-12-31\n")
-    expect run_command("{command} --as-of 2020-01-07") == CommandResult {
+    expect run_command("{command} --as-of 2020-01-07 --allow-empty") == CommandResult {
       stdout: "36 words: 1 uncertain, 0 closed as of 2020-01-07\n",
       stderr: "turns: warning: closed, line 3: this passage holds no words, so check its times\n",
     }
@@ -121,6 +121,20 @@ test "a closed passage that holds no words stops the run" with scenarios {
     expect run_command("{command} --as-of 2020-01-01")
       == CommandResult { exit_code: 2, stderr: empty_refusal(line) }
     expect Output.all.all(each => read_file("out/{each.file}") is none)
+  })
+}
+
+test "an empty passage that's allowed keeps its notice" with scenarios {
+  with_example(() => {
+    write_confidence(slipped_row)
+    expect run_command("{command} --as-of 2020-01-01 --allow-empty") == CommandResult {
+      stdout: "3 words: 0 uncertain, 0 closed as of 2020-01-01\n",
+      stderr: "turns: warning: closed, line 2: this passage holds no words, so check its times\n",
+    }
+
+    expect output("public.txt").ends_with(
+      "drank.\n\n[Passage from 25:30:00.000 to 25:32:00.000 closed through 2045-12-31]\n"
+    )
   })
 }
 
