@@ -138,6 +138,22 @@ test "an empty passage that's allowed keeps its notice" with scenarios {
   })
 }
 
+fn passed_warning(line: Int, date: Str) -> Text {
+  "turns: warning: closed, line {line}: this passage is open because its date, {date}, has passed\n"
+}
+
+test "a passage whose date has passed gets a warning, even if it holds no words" with scenarios {
+  with_example(() => {
+    write_confidence("25:30,25:32,1945-12-31\n40:00,41:00,2019-12-31\n")
+    expect run_command("{command} --as-of 2020-01-01") == CommandResult {
+      stdout: "3 words: 0 uncertain, 0 closed as of 2020-01-01\n",
+      stderr: passed_warning(2, "1945-12-31") + passed_warning(3, "2019-12-31"),
+    }
+
+    expect output("public.txt").contains("Then he drank.")
+  })
+}
+
 test "a run that publishes a passage and then fails to write still gives its warning"
     with scenarios {
   with_example(() => {
