@@ -91,6 +91,10 @@ fn save(path: Path, contents: fn(Output) -> Text) {
   for output in Output.all { folder.save(output.file, contents(output), output.mode) }
 }
 
+fn warn(file: cli.File, passage: records.Passage, message: Str) {
+  io.print_error("turns: warning: {file.text()}, line {passage.line}: {message}")
+}
+
 // Points out what's valid, but may be a slip that publishes a closed passage.
 fn warn_of_slips(
   file: cli.File,
@@ -98,16 +102,19 @@ fn warn_of_slips(
   empty: [records.Passage],
   day: time.Date,
 ) {
+  claim if succeeds {
+    every passage in passages { day <= passage.until or warn(passage: passage) returned _ }
+  }
+
   // A run that's given its day needs no time zone, and UTC is near enough for a warning.
   now = today() catch _ { time.date(Clock.now()) }
   for passage in passages {
-    place = "turns: warning: {file.text()}, line {passage.line}"
     if day <= passage.until {
       if empty.has(passage) {
-        io.print_error("{place}: this passage holds no words, so check its times")
+        warn(file, passage, "this passage holds no words, so check its times")
       }
     } else if now <= passage.until {
-      io.print_error("{place}: --as-of opens this passage, which is closed through {passage.until}")
+      warn(file, passage, "--as-of opens this passage, which is closed through {passage.until}")
     }
   }
 }
@@ -127,6 +134,11 @@ fn run(options: Options) {
 
   // A run may be cut short once public.txt is out, so its warnings can't wait until the end.
   claim before save(_, _) { warn_of_slips returned _ }
+
+  // No passage opens without a warning.
+  claim before access.public_blocks(_, passages, day, _) {
+    every passage in passages { day <= passage.until or warn(passage: passage) returned _ }
+  }
 
   // Unless it's allowed, nothing is published while a closed passage holds no words.
   claim before access.public_blocks(spoken, passages, day, _) {

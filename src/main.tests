@@ -323,3 +323,37 @@ test "two runs at once don't mix their documents" with scenarios {
     () => check_concurrent("{command} --as-of 2019-01-01", "{command} --as-of 2020-01-01")
   )
 }
+
+// A few days around New Year, so that a passage's date is often today or the day of publication.
+type Day = Int where 0 <= it <= 3
+
+const days: List<Text> = ["2045-12-30", "2045-12-31", "2046-01-01", "2046-01-02"]
+
+test "each open passage gets one warning, which says why it's open" (
+  dates: List<Day>,
+  now: Day,
+  as_of: Day?,
+) with scenarios {
+  with_example(() => {
+    noon = time.parse("{days[now]}T12:00:00Z") else panic("that's a time")
+    scenarios.move_clock(noon - Clock.now())
+    write_confidence(dates.map(until => "25:30,25:32,{days[until]}\n").join(""))
+
+    var warnings = ""
+    for index, until in dates {
+      if until >= (as_of else now) { continue }
+      warnings.add(
+        if until < now {
+          passed_warning(index + 2, days[until])
+        } else {
+          "turns: warning: closed, line {index + 2}: --as-of opens this passage, which is closed "
+            + "through {days[until]}\n"
+        }
+      )
+    }
+
+    option = if as_of is some(day) { " --as-of {days[day]}" } else { "" }
+    outcome = run_command("{command}{option}")
+    expect outcome.exit_code == 0 and outcome.stderr == warnings
+  })
+}
