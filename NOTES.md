@@ -22,6 +22,7 @@
 5. Brief murmurs and brief stretches of uncertain words, however many come in a row, don't end a turn if the same speaker says more than a brief murmur both before and after them. A murmur that answers a question counts as saying more, unless it's uncertain, and a gap in the public transcript ends any turn. Nothing else stays inside another's turn. Staying there never changes whose a word is: rule 4 alone decides that, and a word that it doesn't give to the storyteller is shown in brackets with its own label. So a murmur is shown as the storyteller's own word exactly when the storyteller's records overlap it most.
 6. A row that can't be understood stops the run before anything is written. It's never skipped.
 7. Unless `--allow-empty` is given, no run publishes while a passage that's closed on the day of publication holds no words. A passage that has opened is never refused for that.
+8. No passage opens without a warning. Each one that a run treats as open gets just one, with its file and line, before anything is written.
 
 ## Other rules
 - Times are rounded to the nearest nanosecond, and a tie is an exact tie at that precision.
@@ -34,7 +35,7 @@
 - Three seconds of silence start a new paragraph, with the speaker's name again, unless a word in brackets is what breaks the silence.
 - A row is refused if a needed cell is blank or has a control character, if any cell holds a line break, or if it ends before it starts. So is a closed passage with no length. An empty line is ignored, and so is a row with a blank cell for each column. Any other row must have as many cells as the header.
 - A refusal names the line that's at fault. The header alone decides a file's separator, which may also be a bar. It's refused if it names a needed column twice.
-- A run warns before it writes, and then goes on, if `--allow-empty` lets a closed passage hold no words, or if a future `--as-of` opens a passage that's closed today.
+- Warnings come in the order of the closed passages' file. An open passage's says that `--as-of` opens it if it's still closed today, and otherwise that its date has passed. A refused run opens nothing, and gives no warnings.
 - A run whose summary can't be printed exits with 3, though its files are written.
 - A new archival.txt or uncertain.csv can be read only by its owner. A file that's replaced keeps its permissions.
 - No output replaces an input or is written through a link. Each file is replaced whole, public.txt first. A run that's cut short may leave the others out of date until it's run again.

@@ -42,6 +42,8 @@ A time is `83.25` (seconds), `1:23.25` or `0:01:23.25`. Cells may be separated b
 
 A passage that's closed on the day of publication and overlaps no word stops the run, since its times are probably wrong: a spreadsheet may save `25:30` as `25:30:00`. The message names the first such line. `--allow-empty` allows all of them, so read its warnings.
 
+Every passage that's open gets a warning, which gives its line and its date. Read those too, since 1945 typed for 2045 opens a passage.
+
 ## Output
 Each run replaces these files, so make corrections in the inputs or in a copy.
 

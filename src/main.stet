@@ -115,6 +115,8 @@ fn warn_of_slips(
       }
     } else if now <= passage.until {
       warn(file, passage, "--as-of opens this passage, which is closed through {passage.until}")
+    } else {
+      warn(file, passage, "this passage is open because its date, {passage.until}, has passed")
     }
   }
 }

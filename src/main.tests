@@ -90,7 +90,8 @@ test "with --allow-empty, a passage that closes nothing gets a warning" with sce
     write_file("closed", "start,end,until\n0,1,1999-12-31\n9000,11500,2045-12-31\n")
     expect run_command("{command} --as-of 2020-01-07 --allow-empty") == CommandResult {
       stdout: "36 words: 1 uncertain, 0 closed as of 2020-01-07\n",
-      stderr: "turns: warning: closed, line 3: this passage holds no words, so check its times\n",
+      stderr: passed_warning(2, "1999-12-31")
+        + "turns: warning: closed, line 3: this passage holds no words, so check its times\n",
     }
   })
 }
