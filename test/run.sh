@@ -48,6 +48,11 @@ if [ -w /dev/full ]; then
   expect_exit 3 sh -c '"$0" words.csv speakers.csv closed.csv --out logged > /dev/full' "$PROGRAM"
   expect_text err 'turns: the files were written'
   cmp logged/public.txt new/folder/public.txt
+
+  # A passage doesn't open if its warning can't be printed.
+  printf 'start,end,until\n1.9,3,1945-12-31\n' > opened.csv
+  expect_exit 3 sh -c '"$0" words.csv speakers.csv opened.csv --out logged 2> /dev/full' "$PROGRAM"
+  cmp logged/public.txt new/folder/public.txt
 fi
 
 expect_exit 2 "$PROGRAM" words.csv speakers.csv missing.csv --out new/folder
