@@ -92,6 +92,8 @@ fn save(path: Path, contents: fn(Output) -> Text) {
 }
 
 fn warn(file: cli.File, passage: records.Passage, message: Str) {
+  claim if succeeds { Stderr.write returned :done }
+
   io.print_error("turns: warning: {file.text()}, line {passage.line}: {message}")
 }
 
