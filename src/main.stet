@@ -1,6 +1,7 @@
 // The command: reads an interview's three files, and writes its three documents into a folder.
 import cli
 import io
+import printf
 import system
 import time
 import zone
@@ -94,7 +95,11 @@ fn save(path: Path, contents: fn(Output) -> Text) {
 fn warn(file: cli.File, passage: records.Passage, message: Str) {
   claim if succeeds { Stderr.write returned :done }
 
-  io.print_error("turns: warning: {file.text()}, line {passage.line}: {message}")
+  // io.print_error would ignore a write that fails, and a passage would open in silence.
+  name = printf.replace_control_chars(file.text())
+  if Stderr.write("turns: warning: {name}, line {passage.line}: {message}\n") is not :done {
+    fail Failure.write_failed("a warning couldn't be printed, so no file was changed")
+  }
 }
 
 // Points out what's valid, but may be a slip that publishes a closed passage.
