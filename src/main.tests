@@ -211,6 +211,36 @@ test "a murmur is shown as the storyteller's only if her records overlap it most
   })
 }
 
+// Runs the command on these rows, and returns the paragraphs, which both transcripts must have.
+fn transcript_of(words: Str, speakers: Str) -> Text {
+  write_file("words", "start,end,word\n{words}")
+  write_file("speakers", "start,end,speaker\n{speakers}")
+  write_file("closed", "start,end,until\n")
+  expect run_command("{command} --as-of 2020-01-01") == CommandResult {
+    stdout: "{words.lines().size} words: 0 uncertain, 0 closed as of 2020-01-01\n",
+  }
+
+  body = output("public.txt").replace("PUBLIC TRANSCRIPT, as of 2020-01-01\n\n", "")
+  expect output("archival.txt") == "ARCHIVAL TRANSCRIPT, as of 2020-01-01\n\n{body}"
+  body
+}
+
+test "a murmur after a story's first word stays inside it" with scenarios {
+  with_example(() => {
+    words = "0,1,Tell\n1,2,me.\n2,2.3,I\n2.3,2.6,Mm-hmm\n2.6,3,left\n3,4,home\n"
+    expect transcript_of(words, "0,2,Bob\n2,2.3,Ann\n2.3,2.6,Bob\n2.6,4,Ann\n")
+      == "[00:00:00] Bob: Tell me.\n\n[00:00:02] Ann: I [Bob: Mm-hmm] left home\n"
+  })
+}
+
+test "murmurs between two stories go to the next, once its speaker has begun" with scenarios {
+  with_example(() => {
+    words = "0,1,We\n1,1.3,I\n1.3,2,left.\n2,2.5,Mm-hmm.\n2.5,3,Yeah.\n3,4,Why?\n"
+    expect transcript_of(words, "0,1,Ann\n1,1.3,Bob\n1.3,2,Ann\n2,2.5,Bob\n2.5,3,Ann\n3,4,Bob\n")
+      == "[00:00:00] Ann: We [Bob: I] left.\n\n[00:00:02] Bob: Mm-hmm. [Ann: Yeah.] Why?\n"
+  })
+}
+
 test "a bad input stops the run before anything is written" with scenarios {
   with_example(() => {
     write_file("typo", "start,end,until\n9,11.5,2045-13-01\n")

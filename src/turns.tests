@@ -20,6 +20,12 @@ test "murmurs stay inside the story" {
   expect outline("A: We left. | B: Mm. | C: Oui. | A: Yeah. | B: Mm. | A: By boat.") == "A8"
 }
 
+test "a story may begin with a word that's also a murmur" {
+  expect outline("B: Tell me. | A: I | B: Mm-hmm | A: left home") == "B2 A4"
+  expect outline("A: My | ?: mm | A: father left.") == "A4"
+  expect outline("B: Go on. | C: Mm. | A: Oh | B: Mm. | A: I | C: Oui. | A: left.") == "B2 C1 A5"
+}
+
 test "no number of murmurs in a row chops up a story" {
   pairs = each(3, 4, 50, 1000)
   murmuring = "B: Mm. | ?: so | ".repeat(pairs)
