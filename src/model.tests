@@ -114,10 +114,11 @@ fn is_slight(words: [Said], index: Int, brief: Int) -> Bool {
 fn floors(words: [Said], brief: Int) -> List<Text> {
   weighty = List.filled_by(words.size, i => i).filter(i => not is_slight(words, i, brief))
   List.filled_by(words.size, index => {
-    before = weighty.last_where(i => i <= index) else return label(words[index].names)
+    before = weighty.last_where(i => i <= index) else 0
     after = weighty.first_where(i => i >= index) else return label(words[index].names)
-    is_one_story = words[before].names.size == 1 and words[before].names == words[after].names
-    label(words[if is_one_story { before } else { index }].names)
+    teller = words[after].names
+    has_begun = words[before..index + 1].any(word => word.names == teller)
+    label(if teller.size == 1 and has_begun { teller } else { words[index].names })
   })
 }
 

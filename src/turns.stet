@@ -175,12 +175,11 @@ spec fn has_floor(voice: Voice, words: [Spoken], at: Int, rules: Rules) -> Bool 
     })
 }
 
-// One speaker says two words that aren't slight, and all the words between them are.
+// One speaker says any word and later one that isn't slight, with only slight words between them.
 spec fn is_story(words: [Spoken], first: Int, last: Int, rules: Rules) -> Bool {
   0 <= first < last < words.size
     and words[first].voice is :certain(_)
     and words[first].voice == words[last].voice
-    and not is_slight(words, first, rules)
     and not is_slight(words, last, rules)
     and every between in first + 1..last { is_slight(words, between, rules) }
 }
