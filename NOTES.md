@@ -19,7 +19,7 @@
 2. A word that overlaps a closed passage at all is absent from the public transcript.
 3. Every other word appears exactly once in the public transcript. Each closed passage has exactly one notice there, even if it overlaps another or holds no words, below all that was said before it and above all that was said after.
 4. A word goes to the speaker who overlaps it most. When two fit equally well, or nobody fits, it's marked uncertain and listed with everyone in the tie, and never guessed.
-5. Brief murmurs and brief stretches of uncertain words, however many come in a row, don't end a turn if the same speaker says more than a brief murmur both before and after them. A murmur that answers a question counts as saying more, unless it's uncertain, and a gap in the public transcript ends any turn. Nothing else stays inside another's turn. Staying there never changes whose a word is: rule 4 alone decides that, and a word that it doesn't give to the storyteller is shown in brackets with its own label. So a murmur is shown as the storyteller's own word exactly when the storyteller's records overlap it most.
+5. A brief murmur doesn't chop up a story. Brief murmurs and brief uncertain stretches, however many come in a row, stay inside a speaker's turn when that speaker said anything before them, even just a murmur, and says more than a brief murmur after them, with nothing but such murmurs and stretches between. A murmur that answers a question counts as saying more, unless it's uncertain, and a gap in the public transcript ends any turn. Nothing else stays inside another's turn. Staying there never changes whose a word is: rule 4 alone decides that, and a word that it doesn't give to the storyteller is shown in brackets with its own label. So a murmur is shown as the storyteller's own word exactly when the storyteller's records overlap it most.
 6. A row that can't be understood stops the run before anything is written. It's never skipped.
 7. Unless `--allow-empty` is given, no run publishes while a passage that's closed on the day of publication holds no words. A passage that has opened is never refused for that.
 8. No passage opens without a warning. Each one that a run treats as open gets just one, with its file and line, before anything is written.

@@ -51,13 +51,13 @@ Each run replaces these files, so make corrections in the inputs or in a copy.
 - **public.txt** leaves out any word that overlaps a closed passage at all, and marks the gap.
 - **uncertain.csv** is for staff. It gives each uncertain word's line in the words file, its times, and who might have said it. A closed word is shown as `[closed]`.
 
-A word goes to the speaker who overlaps it most. If there's a tie, or nobody overlaps it, it's marked `Uncertain`. A brief murmur ("mm-hmm", "ouais"), or a brief stretch of uncertain words, stays in `[brackets]` inside a turn if the same speaker goes on after it. A "yes" that answers a question gets its own turn. A murmur is attributed like any other word, so one that the storyteller's records overlap most is shown as the storyteller's own.
+A word goes to the speaker who overlaps it most. If there's a tie, or nobody overlaps it, it's marked `Uncertain`. A brief murmur ("mm-hmm", "ouais"), or a brief stretch of uncertain words, stays in `[brackets]` inside a turn if the same speaker goes on to say more than a murmur after it. A "yes" that answers a question gets its own turn. A murmur is attributed like any other word, so one that the storyteller's records overlap most is shown as the storyteller's own.
 
 ## What's proved and what's tested
 Proved, for any words, speakers and passages:
 - **Order.** Sorting the words and grouping them into turns keeps each word exactly once, in order of time, with the speaker that it was given. Words that start together keep their order.
 - **Speakers.** A word is given to a speaker when, and only when, that speaker's records cover some of it, and more than anyone else's do. Time that two of a speaker's records share counts once. Otherwise the word is uncertain, and names everyone who ties for the most, once each, and nobody else.
-- **Turns.** Any number of brief murmurs and brief uncertain stretches stay inside a turn if the same speaker says more on both sides of them. An answer to a question doesn't count as a murmur. Every other change of speaker starts a turn, and nothing else does but a gap in the public transcript. A turn opens and closes with its own speaker's words.
+- **Turns.** Any number of brief murmurs and brief uncertain stretches stay inside a speaker's turn when that speaker said anything before them, even just a murmur, and says more than a brief murmur after them, with nothing but such murmurs and stretches between. An answer to a question doesn't count as a murmur. Every other change of speaker starts a turn, and nothing else does but a gap in the public transcript. A turn opens and closes with its own speaker's words.
 - **Closed words.** The public turns hold no word that overlaps a passage still closed on the given day, and hold every other word exactly once.
 - **Gaps.** Each passage that's still closed has exactly one gap among the public turns, in order of time, and there are no other gaps. Every word above a gap ends by the time its passage starts, and no word below it starts before the passage ends.
 - **Refusals.** No file is changed until the words, the speakers and the closed passages have each been read and accepted, and any warnings have been given. Which rows get a file refused, and what gets a warning, is only tested.

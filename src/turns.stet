@@ -104,7 +104,8 @@ fn is_minor(run: [Spoken], is_answer: Bool, rules: Rules) -> Bool {
   }
 }
 
-// A speaker keeps the floor through minor runs, if that speaker is also the next to say more.
+// A speaker who has said anything keeps the floor through minor runs, if that speaker is also the
+// next to say more.
 fn floor_at_each_word(runs: [Run]) -> List<Voice> {
   proved require are_end_to_end(runs)
   claim result.size == end_of(runs)
@@ -112,21 +113,24 @@ fn floor_at_each_word(runs: [Run]) -> List<Voice> {
     every at in runs[index].start..runs[index].end { has_floor_of_run(result[at], runs, index) }
   }
 
-  var floors = runs.map(run => run.voice), last_major: Int? = none
+  // The next story can't begin before `earliest`, which is the last run that wasn't minor, if any.
+  var floors = runs.map(run => run.voice), earliest = 0
   for index, run in runs {
     invariant floors.size == runs.size
-    invariant if last_major is some(last) { 0 <= last < index and not runs[last].is_minor }
-    invariant every at in (last_major else -1) + 1..index { runs[at].is_minor }
-    invariant every at in (last_major else -1) + 1..runs.size { floors[at] == runs[at].voice }
-    invariant every at in 0..(last_major else -1) + 1 { has_floor_of_run(floors[at], runs, at) }
+    invariant earliest == 0 or (0 < earliest < index and not runs[earliest].is_minor)
+    invariant every at in earliest + 1..index { runs[at].is_minor }
+    invariant every at in earliest..runs.size { floors[at] == runs[at].voice }
+    invariant every at in 0..earliest { has_floor_of_run(floors[at], runs, at) }
 
     if run.is_minor { continue }
-    if last_major is some(last) and run.voice is :certain(_) and runs[last].voice == run.voice {
-      prove is_story_of_runs(runs, last, index)
-      for between in last + 1..index { floors[between] = run.voice }
+    if run.voice is :certain(_)
+        and runs[earliest..index].find_where(each => each.voice == run.voice) is some(offset) {
+      first = earliest + offset
+      prove is_story_of_runs(runs, first, index)
+      for between in first + 1..index { floors[between] = run.voice }
     }
 
-    last_major = index
+    earliest = index
   }
 
   prove every at in 0..runs.size { has_floor_of_run(floors[at], runs, at) }

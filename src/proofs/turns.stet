@@ -24,14 +24,13 @@ spec fn is_story_of_runs(runs: [Run], first: Int, last: Int) -> Bool {
   0 <= first < last < runs.size
     and runs[first].voice is :certain(_)
     and runs[first].voice == runs[last].voice
-    and not runs[first].is_minor
     and not runs[last].is_minor
     and every between in first + 1..last { runs[between].is_minor }
 }
 
 spec fn has_floor_of_run(voice: Voice, runs: [Run], at: Int) -> Bool {
   0 <= at < runs.size
-    and (every first in 0..at {
+    and (every first in 0..at + 1 {
       every last in at + 1..runs.size {
         if is_story_of_runs(runs, first, last) { voice == runs[first].voice }
       }
@@ -129,7 +128,7 @@ proof fn story_of_words(
   require are_end_to_end(runs), end_of(runs) == words.size
   require every run in runs { describes(run, words, rules) }
   require first < at < last, is_story(words, first, last, rules)
-  claim run_at(runs, first) < run_at(runs, at) < run_at(runs, last)
+  claim run_at(runs, first) <= run_at(runs, at) < run_at(runs, last)
   claim is_story_of_runs(runs, run_at(runs, first), run_at(runs, last))
 
   prove is_slight(words, at, rules)
