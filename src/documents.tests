@@ -52,6 +52,20 @@ test "three seconds of silence start a paragraph" {
     == "ARCHIVAL TRANSCRIPT, as of 2030-01-02\n\n[00:00:00] A: one two\n\n[00:00:07] A: three\n"
 }
 
+test "a silence among bracketed words starts one paragraph, at the speaker's next word" {
+  (starts, rest) = each(
+    ([35, 40, 45, 50], "\n\n[00:00:04] A: two"),
+    ([5, 40, 45, 50], "\n\n[00:00:04] A: two"),
+    ([5, 10, 45, 50], "\n\n[00:00:04] A: two"),
+    ([35, 70, 105, 110], "\n\n[00:00:10] A: two"),
+    ([34, 68, 102, 107], " two"),
+  )
+  var words = script("A: one | B: mm | C: oui | A: two three")
+  for index, start in starts { words[index + 1].word.span = tenths(start, start + 5) }
+  expect archival(turns.assemble(words, rules()), [], day)
+    == "ARCHIVAL TRANSCRIPT, as of 2030-01-02\n\n[00:00:00] A: one [B: mm] [C: oui]{rest} three\n"
+}
+
 test "the list has each uncertain word, but no closed word and no formula" {
   stray = Spoken {
     word: Word { span: tenths(50, 51), text: "=a,b", line: 10 },

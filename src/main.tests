@@ -241,6 +241,14 @@ test "murmurs between two stories go to the next, once its speaker has begun" wi
   })
 }
 
+test "a story that goes on after a break and a murmur shows its new time" with scenarios {
+  with_example(() => {
+    words = "0,1,We\n1,2,left.\n600,600.5,Okay.\n601,602,Then\n602,603,winter.\n"
+    expect transcript_of(words, "0,2,Ann\n600,600.5,Bob\n601,603,Ann\n")
+      == "[00:00:00] Ann: We left. [Bob: Okay.]\n\n[00:10:01] Ann: Then winter.\n"
+  })
+}
+
 test "a bad input stops the run before anything is written" with scenarios {
   with_example(() => {
     write_file("typo", "start,end,until\n9,11.5,2045-13-01\n")
