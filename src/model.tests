@@ -128,14 +128,24 @@ fn clock(tick: Int) -> Text {
 
 fn exact(tick: Int) -> Text { "{clock(tick)}.{tick % 2 * 5}00" }
 
+// Says whether three seconds went by in silence since the last word that has this word's speaker.
+fn follows_silence(turn: [Said], index: Int) -> Bool {
+  previous =
+    turn[..index].find_last_where(word => word.names == turn[index].names) else return false
+  List.filled_by(index - previous, i => previous + 1 + i).any(next => {
+    turn[..next].all(word => word.at.end() + 6 <= turn[next].at.start)
+  })
+}
+
 // Lays out words that have no gap among them, one word at a time.
 fn paragraphs(words: [Said], brief: Int) -> Text {
   floor = floors(words, brief)
-  var text = "", quiet_since = 0
+  var text = "", turn_start = 0
   for index, word in words {
     is_new_turn = index == 0 or floor[index - 1] != floor[index]
+    if is_new_turn { turn_start = index }
     is_aside = label(word.names) != floor[index]
-    if is_new_turn or (not is_aside and word.at.start - quiet_since >= 6) {
+    if is_new_turn or (not is_aside and follows_silence(words[turn_start..], index - turn_start)) {
       text.add("{if index > 0 { "\n" } else { "" }}\n[{clock(word.at.start)}] {floor[index]}:")
     }
 
@@ -144,7 +154,6 @@ fn paragraphs(words: [Said], brief: Int) -> Text {
     if opens_aside { text.add(" [{label(word.names)}:") }
     text.add(if word.is_closed { " \{{word.text}}" } else { " {word.text}" })
     if closes_aside { text.add("]") }
-    quiet_since = if is_new_turn { word.at.end() } else { max(quiet_since, word.at.end()) }
   }
 
   // Closed words that are side by side share one pair of braces.
