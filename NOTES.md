@@ -32,7 +32,7 @@
 - A speaker's records are added up over a word, and time that two of them share counts once. Names are compared exactly, apart from spaces at their ends and whether an accented letter is stored as one character or two.
 - A murmur is a run of words that are all in src/murmurs.stet's lists or given by `--murmur`, ignoring case, punctuation, repeated letters and how accents are stored. Several may be joined by dashes, commas or dots, as in "um-hmm". Its length is the sum of its words' lengths.
 - A murmur right after a question mark is an answer, and gets a turn. That doesn't apply to an uncertain one, or after "eh?", "hein?", "know?" or "right?".
-- Three seconds of silence start a new paragraph, with the speaker's name again, unless a word in brackets is what breaks the silence.
+- Three seconds of silence inside a turn start a new paragraph, with its time and the speaker's name again, at the next word of the turn's own speaker. Bracketed words before that word stay in the paragraph above. Shorter silences aren't added up.
 - A row is refused if a needed cell is blank or has a control character, if any cell holds a line break, or if it ends before it starts. So is a closed passage with no length. An empty line is ignored, and so is a row with a blank cell for each column. Any other row must have as many cells as the header.
 - A refusal names the line that's at fault. The header alone decides a file's separator, which may also be a bar. It's refused if it names a needed column twice.
 - Warnings come in the order of the closed passages' file. An open passage's says that `--as-of` opens it if it's still closed today, and otherwise that its date has passed. A refused run opens nothing, and gives no warnings.

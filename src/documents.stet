@@ -80,14 +80,16 @@ fn add_turn(edit page: Text, turn: Turn, closed: [Passage]) {
   }
 }
 
-// A paragraph never begins with an aside.
+// A paragraph never begins with an aside, so a silence waits for the speaker's next word.
 fn paragraphs(turn: Turn) -> List<[Spoken]> {
-  var found = List<[Spoken]>(), start = 0, quiet_since = 0
+  var found = List<[Spoken]>(), start = 0, quiet_since = 0, has_paused = false
   for index, spoken in turn.words {
     silence = spoken.word.span.start - quiet_since
-    if index > 0 and silence >= paragraph_pause and spoken.voice == turn.voice {
+    if index > 0 and silence >= paragraph_pause { has_paused = true }
+    if has_paused and spoken.voice == turn.voice {
       found.push(turn.words[start..index])
       start = index
+      has_paused = false
     }
 
     quiet_since = max(quiet_since, spoken.word.span.end)
