@@ -155,6 +155,22 @@ test "a passage whose date has passed gets a warning, even if it holds no words"
   })
 }
 
+fn old_transcript_line(folder: Str = "out") -> Text {
+  "turns: {folder}/public.txt is from an earlier run, and may show words that are now closed\n"
+}
+
+test "a refusal mentions the public transcript that it leaves in place" with scenarios {
+  with_example(() => {
+    write_confidence(slipped_row)
+    expect run_command("{command} --as-of 2020-01-01 --allow-empty").exit_code == 0
+    before = outputs()
+
+    expect run_command("{command} --as-of 2020-01-01")
+      == CommandResult { exit_code: 2, stderr: empty_refusal(2) + old_transcript_line() }
+    expect outputs() == before
+  })
+}
+
 test "a run that publishes a passage and then fails to write still gives its warning"
     with scenarios {
   with_example(() => {
