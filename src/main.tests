@@ -321,6 +321,29 @@ test "one bad row anywhere in a long file stops the run, and older output stays"
   })
 }
 
+test "whatever gets an input refused, a line is added just if there's a public.txt" with scenarios {
+  with_example(() => {
+    write_file("out/archival.txt", "start,end,word,speaker,until\n")
+    write_file("latin", concat(["start,end,word,speaker,until\n0,1,", [0xe9], ",A,2045-12-31"]))
+    write_file("headless", "0,1,2045-12-31\n")
+    write_file("backward", "start,end,word,speaker,until\n2,1,so,Ann,2045-12-31\n")
+    write_file("slipped", "start,end,until\n{slipped_row}")
+    var inputs = ["words", "speakers", "closed"]
+    inputs[each(0..3)] =
+      each("lost", "out", "latin", "headless", "backward", "slipped", "out/archival.txt")
+
+    refused = "{inputs.join(" ")} --out out --as-of 2020-01-07"
+    alone = run_command(refused)
+    expect alone.exit_code == 2 and alone.stderr.lines().size == 1
+    expect not alone.stderr.contains("public.txt") and read_file("out/public.txt") is none
+
+    write_file("out/public.txt", "old")
+    expect run_command(refused)
+      == CommandResult { exit_code: 2, stderr: alone.stderr + old_transcript_line() }
+    expect output("public.txt") == "old"
+  })
+}
+
 test "the closed passages can't be forgotten" with scenarios {
   with_example(() => {
     expect run_command("words speakers --out out").exit_code == 2
