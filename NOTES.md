@@ -36,6 +36,7 @@
 - A row is refused if a needed cell is blank or has a control character, if any cell holds a line break, or if it ends before it starts. So is a closed passage with no length. An empty line is ignored, and so is a row with a blank cell for each column. Any other row must have as many cells as the header.
 - A refusal names the line that's at fault. The header alone decides a file's separator, which may also be a bar. It's refused if it names a needed column twice.
 - Warnings come in the order of the closed passages' file. An open passage's says that `--as-of` opens it if it's still closed today, and otherwise that its date has passed. A refused run opens nothing, and gives no warnings.
+- The line about an earlier public.txt also follows a refusal for a bad time zone, but not one for a bad command line. If the folder can't be looked into, the line says that instead.
 - A run that can't print one of its warnings exits with 3, and changes no file. One whose summary can't be printed exits with 3 too, though its files are written.
 - A new archival.txt or uncertain.csv can be read only by its owner. A file that's replaced keeps its permissions.
 - No output replaces an input or is written through a link. Each file is replaced whole, public.txt first. A run that's cut short may leave the others out of date until it's run again.

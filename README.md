@@ -27,7 +27,7 @@ Build it with `stet build`, and try the example:
 | `--murmur WORD` | One more word to treat as a murmur. It can be repeated. |
 | `--allow-empty` | Go on, with a warning, even if a closed passage holds no words. It's for a song or a silence. |
 
-It exits with 0 on success, 2 for a bad option or input (nothing is written, and older output stays), and 3 if it couldn't write.
+It exits with 0 on success, 2 for a bad option or input (nothing is written, and older output stays), and 3 if it couldn't write. If an input is refused and the folder has a public.txt, it adds that this file is from an earlier run, and may show words that are now closed.
 
 ## Input
 Three UTF-8 CSV files, each with a header. Rows may be in any order, and other columns are ignored.

@@ -199,11 +199,29 @@ fn report_error(exit_code: u8, message: Str) -> u8 {
   io.report(exit_code, "turns: {system.unquoted_line(message)}")
 }
 
+// A refused run changes no file, so a passage that it was meant to close may still be public.
+fn mention_old_transcript(folder: cli.File) {
+  path: Path = "{folder.path()}/{Output.public.file}"
+  is_there = io.exists(path) catch e {
+    Log.line("turns: couldn't look for an old transcript: {e}")
+    return
+  }
+
+  if is_there {
+    name = system.unquoted_line("{folder.text().trim_suffix("/")}/{Output.public.file}")
+    Log.line("turns: {name} is from an earlier run, and may show words that are now closed")
+  }
+}
+
 fn main() -> u8 {
   options = cli.read<Options>("turns", reject_repeats: true) catch e { return cli.report(e) }
   run(options) catch failure {
     return match failure {
-      :refused(message) => report_error(2, message)
+      :refused(message) => {
+        exit_code = report_error(2, message)
+        mention_old_transcript(options.out)
+        exit_code
+      }
       :write_failed(message) => report_error(3, message)
     }
   }

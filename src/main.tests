@@ -356,8 +356,9 @@ test "an input is never replaced" with scenarios {
     (input, contents) =
       each(("words", words_file), ("speakers", speakers_file), ("closed", closed_file))
     write_file(name, contents)
+    more = if name == "public.txt" { old_transcript_line(".") } else { "" }
     expect run_command("{"words speakers closed".replace(input, name)} --out .")
-      == CommandResult { exit_code: 2, stderr: "turns: {name} would be replaced by {name}\n" }
+      == CommandResult { exit_code: 2, stderr: "turns: {name} would be replaced by {name}\n{more}" }
 
     expect scenarios.read_file_bytes(name) == contents
   })

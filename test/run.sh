@@ -57,6 +57,16 @@ fi
 
 expect_exit 2 "$PROGRAM" words.csv speakers.csv missing.csv --out new/folder
 expect_text err 'no such file or folder'
+expect_text err 'turns: new/folder/public.txt is from an earlier run'
+
+# Looking for an old public transcript makes no folder, and finds one that's a link to elsewhere.
+expect_exit 2 "$PROGRAM" words.csv speakers.csv missing.csv --out site
+test ! -e site
+test "$(wc -l < err)" -eq 1
+mkdir site
+ln -s ../new/folder/public.txt site/public.txt
+expect_exit 2 "$PROGRAM" words.csv speakers.csv missing.csv --out site/
+expect_text err 'turns: site/public.txt is from an earlier run'
 
 expect_exit 0 "$PROGRAM" --help
 expect_text out usage
