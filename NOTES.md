@@ -1,18 +1,7 @@
 # Notes
 
 ## Open questions about the spec
-1. **Does a passage open on its `until` date, or the day after?** It stays closed through that date and opens the next day, since opening late does less harm than opening early.
-2. **Who is the list of uncertain attributions for?** It's treated as a working paper for staff. In case it's passed around, it leaves out the text of closed words, though it still gives their times and possible speakers.
-3. **May the public know that a passage is closed?** The public transcript marks the gap with the passage's times and date. It doesn't say who spoke, or how many words.
-4. **What do the input files look like?** The spec doesn't say, so they're the CSV files that README.md describes.
-5. **Should a murmur be flagged when the storyteller's records overlap it most?** It isn't. The spec assigns words by overlap, so a listener's "mm-hmm" reads as the storyteller's if the speakers file misses it or covers less of it. Correcting the speakers file moves it.
-6. **Should a likely slip in the closed passages stop the run?** It doesn't, so the words that were meant to be closed are published. A passage that holds no words only gets a warning, as when a spreadsheet turns `25:30` into `25:30:00`. One whose date has passed opens with no warning, even if 1945 was typed for 2045. The alternative is to refuse these unless an option allows them.
-7. **Should a refused run withdraw the old public.txt?** It doesn't. If the row that closes a new passage is refused, the old transcript still shows that passage until the row is mended and the command is run again.
-8. **Is punctuation enough to tell an answer from a murmur?** It's all that's used. The "Yes." after "is that right?" stays in brackets in the interviewer's turn. A murmur gets a turn, and so breaks a story, after a listener's "Really?", a doubtful "Smith(?)", an unlisted tag such as "tsé?", or a "?" that's a record of its own. Every word keeps its speaker either way.
-9. **Should "I" and "my" count as murmurs on their own?** They do, for the sake of "I see" and "oh my". So if a murmur follows a story's first word, as in "My / mm / father left", each gets a turn. The alternative is to list whole phrases.
-10. **Are "Paul" and "paul" one speaker?** They're two, with no warning.
-11. **How should a word that has braces of its own be shown?** As it's given, so an open `{laughs}` looks closed in archival.txt. The public transcript is right either way. The alternative is another mark for closed words.
-12. **Should a long silence start a paragraph even if a murmur breaks it?** It doesn't, so after a ten-minute break and the interviewer's "Okay.", the story goes on with no new time shown.
+None.
 
 ## Rules that must always hold
 1. Every word appears exactly once in the archival transcript, in order of time.
@@ -25,6 +14,17 @@
 8. No passage opens without a warning. Each one that a run treats as open gets just one, with its file and line, before anything is written.
 
 ## Other rules
+The owner has settled these, as built:
+- A passage stays closed through its `until` date, and opens the next day.
+- The list of uncertain attributions is a working paper for staff. It leaves out the text of closed words, but gives their times and possible speakers.
+- The public transcript marks a closed passage with its times and date. It doesn't say who spoke, or how many words.
+- The inputs are the CSV files that README.md describes.
+- A murmur isn't flagged when the storyteller's records overlap it most. Correcting the speakers file moves it.
+- Punctuation alone tells an answer from a murmur.
+- "Paul" and "paul" are two speakers, with no warning.
+- A word that has braces of its own is shown as it's given.
+
+And these are the rest:
 - Times are rounded to the nearest nanosecond, and a tie is an exact tie at that precision.
 - A word that ends just as a closed passage starts, or starts as it ends, doesn't overlap it.
 - A word with no length is an instant. It's closed if it's in or on the edge of a closed passage, and it fits every speaker whose record it's in or on the edge of.

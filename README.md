@@ -27,7 +27,7 @@ Build it with `stet build`, and try the example:
 | `--murmur WORD` | One more word to treat as a murmur. It can be repeated. |
 | `--allow-empty` | Go on, with a warning, even if a closed passage holds no words. It's for a song or a silence. |
 
-It exits with 0 on success, 2 for a bad option or input (nothing is written, and older output stays), and 3 if it couldn't write. If an input is refused and the folder has a public.txt, it adds that this file is from an earlier run, and may show words that are now closed.
+It exits with 0 on success, 2 for a bad option or input (nothing is written, and older output stays), and 3 if it couldn't write a file, a warning or its summary. If an input is refused and the folder has a public.txt, it adds that this file is from an earlier run, and may show words that are now closed.
 
 ## Input
 Three UTF-8 CSV files, each with a header. Rows may be in any order, and other columns are ignored.
@@ -53,6 +53,13 @@ Each run replaces these files, so make corrections in the inputs or in a copy.
 
 A word goes to the speaker who overlaps it most. If there's a tie, or nobody overlaps it, it's marked `Uncertain`. A brief murmur ("mm-hmm", "ouais"), or a brief stretch of uncertain words, stays in `[brackets]` inside a turn if the same speaker goes on to say more than a murmur after it. A "yes" that answers a question gets its own turn. A murmur is attributed like any other word, so one that the storyteller's records overlap most is shown as the storyteller's own.
 
+## Limits
+- A story's last word that's also a murmur, with the listener's murmur before it, can't be told from a listener's word. In "Then I could / mm / see.", the "mm" ends the turn, and "see." gets a turn of its own or goes in brackets in the listener's.
+- Only punctuation tells an answer from a murmur. The "Yes." after "is that right?" stays in brackets in the interviewer's turn. A murmur gets a turn, and so breaks a story, after a listener's "Really?", a doubtful "Smith(?)", an unlisted tag such as "tsé?", or a "?" that's a record of its own. Every word keeps its speaker either way.
+- "Paul" and "paul" are two speakers, with no warning.
+- A word that has braces of its own is shown as it's given, so an open `{laughs}` looks closed in archival.txt. The public transcript is right either way.
+- Wrong times in a closed passage aren't noticed if it still overlaps some word.
+
 ## What's proved and what's tested
 Proved, for any words, speakers and passages:
 - **Order.** Sorting the words and grouping them into turns keeps each word exactly once, in order of time, with the speaker that it was given. Words that start together keep their order.
@@ -60,7 +67,9 @@ Proved, for any words, speakers and passages:
 - **Turns.** Any number of brief murmurs and brief uncertain stretches stay inside a speaker's turn when that speaker said anything before them, even just a murmur, and says more than a brief murmur after them, with nothing but such murmurs and stretches between. An answer to a question doesn't count as a murmur. Every other change of speaker starts a turn, and nothing else does but a gap in the public transcript. A turn opens and closes with its own speaker's words.
 - **Closed words.** The public turns hold no word that overlaps a passage still closed on the given day, and hold every other word exactly once.
 - **Gaps.** Each passage that's still closed has exactly one gap among the public turns, in order of time, and there are no other gaps. Every word above a gap ends by the time its passage starts, and no word below it starts before the passage ends.
-- **Refusals.** No file is changed until the words, the speakers and the closed passages have each been read and accepted, and any warnings have been given. Which rows get a file refused, and what gets a warning, is only tested.
+- **Empty passages.** Without `--allow-empty`, the public turns are never made while a passage that's closed on the given day overlaps no word. That no other passage is refused as empty, and which line is named, is only tested.
+- **Open passages.** The public turns are never made until a warning has been written to standard error for each passage that's open on the given day. What it says, and that there's just one, is only tested.
+- **Refusals.** No file is changed until the words, the speakers and the closed passages have each been read and accepted, and any warnings have been given. Which rows get a file refused is only tested, and so are the warning about an empty passage and the line about an earlier public.txt.
 
 The first five are about the records that were read and the turns that are made of them, before those become text. They don't rule out a crash, such as running out of memory. The proof about turns takes on trust which words are murmurs, and which end a question.
 
