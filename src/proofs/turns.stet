@@ -131,7 +131,6 @@ proof fn story_of_words(
   claim run_at(runs, first) <= run_at(runs, at) < run_at(runs, last)
   claim is_story_of_runs(runs, run_at(runs, first), run_at(runs, last))
 
-  prove is_slight(words, at, rules)
   prove every between in run_at(runs, first) + 1..run_at(runs, last) {
     is_slight(words, runs[between].start, rules) and runs[between].is_minor
   }
