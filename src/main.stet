@@ -106,7 +106,7 @@ fn warn(file: cli.File, passage: records.Passage, message: Str) {
 fn warn_of_slips(
   file: cli.File,
   passages: [records.Passage],
-  empty: [records.Passage],
+  empty: Set<records.Passage>,
   day: time.Date,
 ) {
   claim if succeeds {
@@ -168,7 +168,7 @@ fn run(options: Options) {
     )
   }
 
-  warn_of_slips(options.closed, passages, empty, day)
+  warn_of_slips(options.closed, passages, Set.of(empty), day)
 
   rules = turns.Rules {
     brief: options.brief.micros() * 1000,
