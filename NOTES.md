@@ -7,11 +7,14 @@ None.
 1. Every word appears exactly once in the archival transcript, in order of time.
 2. A word that overlaps a closed passage at all is absent from the public transcript.
 3. Every other word appears exactly once in the public transcript. Each closed passage has exactly one notice there, even if it overlaps another or holds no words, below all that was said before it and above all that was said after.
-4. A word goes to the speaker who overlaps it most. When two fit equally well, or nobody fits, it's marked uncertain and listed with everyone in the tie, and never guessed.
-5. A brief murmur doesn't chop up a story. Brief murmurs and brief uncertain stretches, however many come in a row, stay inside a speaker's turn when that speaker said anything before them, even just a murmur, and says more than a brief murmur after them, with nothing but such murmurs and stretches between. A murmur that answers a question counts as saying more, unless it's uncertain, and a gap in the public transcript ends any turn. Nothing else stays inside another's turn. Staying there never changes whose a word is: rule 4 alone decides that, and a word that it doesn't give to the storyteller is shown in brackets with its own label. So a murmur is shown as the storyteller's own word exactly when the storyteller's records overlap it most.
-6. A row that can't be understood stops the run before anything is written. It's never skipped.
+4. A word that has no decision goes to the speaker who overlaps it most. When two fit equally well, or nobody fits, it's marked uncertain and listed with everyone in the tie, and never guessed. A decision that names a speaker gives the word to that speaker, who must be in the speakers file. `?` leaves an uncertain word as it is, and makes a certain one `Uncertain (unclear)`.
+5. A brief murmur doesn't chop up a story. Brief murmurs and brief uncertain stretches, however many come in a row, stay inside a speaker's turn when that speaker said anything before them, even just a murmur, and says more than a brief murmur after them, with nothing but such murmurs and stretches between. A murmur that answers a question counts as saying more, unless it's uncertain, and a gap in the public transcript ends any turn. Nothing else stays inside another's turn. Staying there never changes whose a word is: rule 4 alone decides that, and a word that it doesn't give to the storyteller is shown in brackets with its own label. So a murmur that has no decision is shown as the storyteller's own word exactly when the storyteller's records overlap it most.
+6. A row that can't be understood stops the run before anything is written. It's never skipped. A row of the decisions file whose `decision` is blank decides nothing, and is passed over.
 7. Unless `--allow-empty` is given, no run publishes while a passage that's closed on the day of publication holds no words. A passage that has opened is never refused for that.
 8. No passage opens without a warning. Each one that a run treats as open gets just one, with its file and line, before anything is written.
+9. A decision changes only who said its own word: never another word's speaker, nor any word's text or order, nor whether it's closed.
+10. Giving back a copy of a run's uncertain.csv as the decisions, with all else the same, writes the same three files.
+11. No file is changed while the folder's uncertain.csv has a decision for a `line` that the run has none for, or has a `decision` column and can't be read.
 
 ## Other rules
 The owner has settled these, as built:
@@ -19,7 +22,7 @@ The owner has settled these, as built:
 - The list of uncertain attributions is a working paper for staff. It leaves out the text of closed words, but gives their times and possible speakers.
 - The public transcript marks a closed passage with its times and date. It doesn't say who spoke, or how many words.
 - The inputs are the CSV files that README.md describes.
-- A murmur isn't flagged when the storyteller's records overlap it most. Correcting the speakers file moves it.
+- A murmur isn't flagged when the storyteller's records overlap it most. A decision moves it, and so does correcting the speakers file.
 - Punctuation alone tells an answer from a murmur.
 - "Paul" and "paul" are two speakers, with no warning.
 - A word that has braces of its own is shown as it's given.
@@ -35,6 +38,11 @@ And these are the rest:
 - Three seconds of silence inside a turn start a new paragraph, with its time and the speaker's name again, at the next word of the turn's own speaker. Bracketed words before that word stay in the paragraph above. Shorter silences aren't added up.
 - A row is refused if a needed cell is blank or has a control character, if any cell holds a line break, or if it ends before it starts. So is a closed passage with no length. An empty line is ignored, and so is a row with a blank cell for each column. Any other row must have as many cells as the header.
 - A refusal names the line that's at fault. The header alone decides a file's separator, which may also be a bar. It's refused if it names a needed column twice.
+- A decisions row that's passed over must still be a whole row, with as many cells as the header. A refusal names the first row that's at fault in any way.
+- A decision of `?` always means "can't tell", even if a speaker has that name. A name may have the `'` that uncertain.csv puts before what looks like a formula. If that spelling is also another speaker's name, it means the one that uncertain.csv would mean.
+- A word that's given the speaker that it already had counts as decided. Neighboring unclear words are one uncertain stretch, whoever overlaps them.
+- Only `line` and `decision` are read from the folder's uncertain.csv. It counts as having a `decision` column even if its header is damaged, has rows above it, or isn't UTF-8. A list that can't be opened stops the run too, since it may have one.
+- The folder's uncertain.csv is checked again just before the files are saved. A run that's refused only then, because the list has just changed, has already given its warnings.
 - Warnings come in the order of the closed passages' file. An open passage's says that `--as-of` opens it if it's still closed today, and otherwise that its date has passed. A refused run opens nothing, and gives no warnings.
 - The line about an earlier public.txt also follows a refusal for a bad time zone, but not one for a bad command line. If the folder can't be looked into, the line says that instead.
 - A run that can't print one of its warnings exits with 3, and changes no file. One whose summary can't be printed exits with 3 too, though its files are written.
