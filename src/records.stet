@@ -1,4 +1,4 @@
-// Reads the three input files. Each is a CSV table with a start, an end and one column of its own.
+// Reads CSV tables. Each of an interview's three files has a start, an end and a column of its own.
 import csv
 import time
 import unicode
@@ -17,24 +17,28 @@ pub data Passage { span: Span, until: time.Date, line: Int } where span.start < 
 pub data Invalid { line: Int, message: Text }
 
 // A row that has a valid span, and something in its file's own column.
-data Row { span: Span, value: Text, line: Int }
+data Timed { span: Span, value: Text, line: Int }
 
-// How a file's rows are laid out. `names` has start, end and the file's own `column`, once each.
-data Header { separator: csv.Separator, names: List<Text>, column: Text }
+// How a file's rows are laid out. `names` has each column that's needed, once.
+data Header { separator: csv.Separator, names: List<Text> }
+
+// A row that has a cell for each of the header's names.
+pub type Row { header: read Header, cells: List<Text>, pub readonly line: Int }
 
 const separators: List<csv.Separator> = [',', ';', '\t', '|']
 
 pub fn read_words(text: Str) -> List<Word> {
-  read_rows(text, "word").map(row => Word { span: row.span, text: row.value, line: row.line })
+  read_timed(text, "word").map(row => Word { span: row.span, text: row.value, line: row.line })
 }
 
 // An é may be stored as one character or two, and that mustn't make two people of one.
 pub fn read_segments(text: Str) -> List<Segment> {
-  read_rows(text, "speaker").map(row => Segment { span: row.span, speaker: unicode.nfc(row.value) })
+  read_timed(text, "speaker")
+    .map(row => Segment { span: row.span, speaker: unicode.nfc(row.value) })
 }
 
 pub fn read_passages(text: Str) -> List<Passage> {
-  read_rows(text, "until").map(row => {
+  read_timed(text, "until").map(row => {
     line = row.line
     until = time.Date.parse(row.value)
       else fail Invalid { line, message: "until must be a date, such as 2040-12-31" }
@@ -43,25 +47,41 @@ pub fn read_passages(text: Str) -> List<Passage> {
   })
 }
 
-// Each line is parsed on its own. In plain CSV, two stray quotes make one cell of all the rows
-// between them, which would drop a closed passage, or give closed words the time of an open one.
-fn read_rows(text: Str, column: Str) -> List<Row> {
-  lines = text.lines()
-  top = lines.find_where(line => not line.is_empty()) else 0
-  header = read_header(lines.get(top) else "", top + 1, column)
-  var rows = List<Row>()
-  for index, line in lines {
-    if index > top and not line.is_empty() and header.read_row(line, index + 1) is some(row) {
-      rows.push(row)
-    }
-  }
+fn read_timed(text: Str, column: Str) -> List<Timed> {
+  var rows = List<Timed>()
+  for_each_row(text, ["start", "end", column], row => {
+    line = row.line
+    start = row.read_time("start")
+    end = row.read_time("end")
+    if end < start { fail Invalid { line, message: "end is before start" } }
+    rows.push(Timed { span: Span { start, end }, value: row.read_cell(column), line })
+  })
 
   rows
 }
 
+// Visits each row that isn't blank, in a table that has the `needed` columns.
+//
+// Each line is parsed on its own. In plain CSV, two stray quotes make one cell of all the rows
+// between them, which would drop a closed passage, or give closed words the time of an open one.
+pub fn for_each_row(text: Str, needed: [Str], visit: fn(Row) fails Invalid) {
+  lines = text.lines()
+  top = lines.find_where(line => not line.is_empty()) else 0
+  header = read_header(lines.get(top) else "", top + 1, needed)
+  for index, each in lines {
+    if index <= top or each.is_empty() { continue }
+    line = index + 1
+    cells = split_cells(each, header.separator, line)
+    if cells.size != header.names.size {
+      fail Invalid { line, message: "a row has a different number of cells than the header" }
+    }
+
+    if not cells.all(cell => cell.is_blank()) { visit(Row { header, cells, line }) }
+  }
+}
+
 // The separator is the one by which the header names the columns, whatever the cells hold.
-fn read_header(text: Str, line: Int, column: Str) -> Header {
-  needed = ["start", "end", column]
+fn read_header(text: Str, line: Int, needed: [Str]) -> Header {
   found = separators.first_where(separator => {
     names = read_names(text, separator, line) catch _ { return false }
     needed.all(name => names.has(name))
@@ -72,7 +92,8 @@ fn read_header(text: Str, line: Int, column: Str) -> Header {
   names = read_names(text, separator, line)
   for name in needed {
     if not names.has(name) {
-      fail Invalid { line, message: "the header must name the columns start, end and {column}" }
+      columns = "{needed[..needed.size - 1].join(", ")} and {needed[needed.size - 1]}"
+      fail Invalid { line, message: "the header must name the columns {columns}" }
     }
 
     if names.count(each => each == name) > 1 {
@@ -80,7 +101,7 @@ fn read_header(text: Str, line: Int, column: Str) -> Header {
     }
   }
 
-  Header { separator, names, column }
+  Header { separator, names }
 }
 
 fn read_names(text: Str, separator: csv.Separator, line: Int) -> List<Text> {
@@ -101,38 +122,27 @@ fn split_cells(text: Str, separator: csv.Separator, line: Int) -> List<Text> {
   reader.row
 }
 
-// Returns none for a row of blank cells.
-fn Header.read_row(self, text: Str, line: Int) -> Row? {
-  cells = split_cells(text, @separator, line)
-  if cells.size != @names.size {
-    fail Invalid { line, message: "a row has a different number of cells than the header" }
-  }
-
-  if cells.all(cell => cell.is_blank()) { return none }
-
-  start = @read_time(cells, "start", line)
-  end = @read_time(cells, "end", line)
-  if end < start { fail Invalid { line, message: "end is before start" } }
-  Row { span: Span { start, end }, value: @read_cell(cells, @column, line), line }
+fn Row.trimmed(self, column: Str) -> Str {
+  unicode.trim(@cells[@header.names.find(column) else panic("the header has this column")])
 }
 
-fn Header.read_cell(self, cells: [Text], column: Str, line: Int) -> Text {
-  cell = unicode.trim(cells[@names.find(column) else panic("the header has this column")])
-  if cell.is_empty() { fail Invalid { line, message: "{column} is blank" } }
+pub fn Row.read_cell(self, column: Str) -> Text {
+  cell = @trimmed(column)
+  if cell.is_empty() { fail Invalid { line: @line, message: "{column} is blank" } }
 
   for char in cell.chars {
     if Int(char) is 0..=0x1f | 0x7f..=0x9f | 0x2028 | 0x2029 {
-      fail Invalid { line, message: "{column} has a control character" }
+      fail Invalid { line: @line, message: "{column} has a control character" }
     }
   }
 
   cell
 }
 
-fn Header.read_time(self, cells: [Text], column: Str, line: Int) -> Time {
-  cell = @read_cell(cells, column, line)
+fn Row.read_time(self, column: Str) -> Time {
+  cell = @read_cell(column)
 
   // French spreadsheets write 1,5 and separate cells by semicolons. Elsewhere, 1,500 is ambiguous.
-  timing.parse(if @separator == ';' { cell.replace(",", ".") } else { cell })
-    else fail Invalid { line, message: "{column} must be a time, such as 83.25 or 1:23.25" }
+  timing.parse(if @header.separator == ';' { cell.replace(",", ".") } else { cell })
+    else fail Invalid { line: @line, message: "{column} must be a time, such as 83.25 or 1:23.25" }
 }
