@@ -4,7 +4,8 @@ import ./timeline { Timeline }
 import ./timing { Span }
 
 // An uncertain word holds the speakers who fit it equally well, or none if nobody overlaps it.
-pub type Voice = certain(Text) | uncertain(List<Text>)
+// An unclear word is uncertain too: one speaker fits it best, but staff listened and couldn't tell.
+pub type Voice = certain(Text) | uncertain(List<Text>) | unclear
 
 pub data Spoken { word: Word, voice: Voice }
 
@@ -46,11 +47,12 @@ spec fn names_in(voice: Voice) -> [Text] {
   match voice {
     :certain(name) => [name]
     :uncertain(names) => names
+    :unclear => []
   }
 }
 
 spec fn is_well_formed(voice: Voice) -> Bool {
-  :uncertain(names) = voice else return true
+  :uncertain(names) = voice else return voice is :certain(_)
   names.size != 1 and every at in 1..names.size { names[at - 1] < names[at] }
 }
 

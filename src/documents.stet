@@ -64,6 +64,7 @@ fn label(voice: Voice) -> Text {
     :certain(name) => name
     :uncertain(names) if names.is_empty() => "Uncertain (no speaker)"
     :uncertain(names) => "Uncertain ({names.join(" or ")})"
+    :unclear => "Uncertain (unclear)"
   }
 }
 

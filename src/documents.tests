@@ -1,3 +1,4 @@
+import ./decisions
 import ./helpers { script, tenths }
 import ./murmurs
 import ./records { Word }
@@ -78,4 +79,14 @@ test "the list has each uncertain word, but no closed word and no formula" {
     "10","00:00:05.000","00:00:05.100","'=a,b","no speaker",""
 
     """
+}
+
+test "unclear words are an uncertain stretch like any other" {
+  (said, shown) = each(
+    ("A: We | B: left | A: at | A: dawn.", "A: We [Uncertain (unclear): left at] dawn."),
+    ("A: We | B: left | A: at", "A: We\n\n[00:00:00] Uncertain (unclear): left at"),
+  )
+  words = decisions.apply(script(said), Map.of_pairs([(3, :cannot_tell), (4, :cannot_tell)]))
+  expect archival(turns.assemble(words, rules()), [], day)
+    == "ARCHIVAL TRANSCRIPT, as of 2030-01-02\n\n[00:00:00] {shown}\n"
 }

@@ -100,7 +100,7 @@ fn is_minor(run: [Spoken], is_answer: Bool, rules: Rules) -> Bool {
   if run.sum(spoken => i128(spoken.word.span.length())) > rules.brief { return false }
   match run[0].voice {
     :certain(_) => not is_answer and run.all(spoken => rules.murmurs.has(spoken.word.text))
-    :uncertain(_) => true
+    :uncertain(_) | :unclear => true
   }
 }
 
@@ -158,7 +158,7 @@ pub spec fn are_whole(turns: [Turn], rules: Rules) -> Bool {
 
 spec fn may_be_aside(spoken: Spoken, rules: Rules) -> Bool {
   spoken.word.span.end - spoken.word.span.start <= rules.brief
-    and (spoken.voice is :uncertain(_) or is_murmur(spoken, rules))
+    and (spoken.voice is not :certain(_) or is_murmur(spoken, rules))
 }
 
 // Returns, for each word, the voice of the turn that it's in.
@@ -207,7 +207,7 @@ spec fn is_slight_run(run: [Spoken], is_answer: Bool, rules: Rules) -> Bool {
   are_murmurs = every spoken in run { is_murmur(spoken, rules) }
   run.size > 0
     and run.sum(spoken => spoken.word.span.end - spoken.word.span.start) <= rules.brief
-    and (run[0].voice is :uncertain(_) or (are_murmurs and not is_answer))
+    and (run[0].voice is not :certain(_) or (are_murmurs and not is_answer))
 }
 
 spec fn is_murmur(spoken: Spoken, rules: Rules) -> Bool {

@@ -5,7 +5,7 @@ fn outline(script: Str) -> Text {
   rules = Rules { brief: 2 * timing.second, murmurs: murmurs.Vocabulary.new([]) }
   labels = assemble(helpers.script(script), rules).map(turn => match turn.voice {
     :certain(name) => "{name}{turn.words.size}"
-    :uncertain(_) => "?{turn.words.size}"
+    :uncertain(_) | :unclear => "?{turn.words.size}"
   })
 
   labels.join(" ")
