@@ -1,10 +1,67 @@
 // What staff decide, on listening, about who said a word.
+import unicode
 import ./attribution { Spoken }
+import ./documents
+import ./records { Invalid, Row, Segment, Word }
 
 pub type Decision = speaker(Text) | cannot_tell
 
 // Each decided word's line in the words file, and its decision.
 pub type Decisions = Map<Int, Decision>
+
+// The decision cell for "listened, and can't tell".
+pub const cannot_tell_mark = "?"
+
+// Reads a decisions file, and refuses it at the first row that doesn't fit the interview.
+pub fn read(text: Str, words: [Word], segments: [Segment]) -> Decisions {
+  positions = Map.of_pairs(List.filled_by(words.size, at => (words[at].line, at)))
+  names = names_by_spelling(segments)
+  var decided = Decisions(), first_rows = Map<Int, Int>()
+  records.for_each_row(text, ["line", "word", "decision"], row => {
+    if row.is_blank("decision") { return }
+    at = positions.get(read_line(row))
+      else fail Invalid { line: row.line, message: "line isn't the line of a word" }
+    word = words[at]
+    if not fits(row.read_cell("word"), word) {
+      fail Invalid { line: row.line, message: "word isn't what the words file has on that line" }
+    }
+
+    decision = read_decision(row, names)
+    first_row = first_rows.get_or_insert(word.line, row.line)
+    if decided.get_or_insert(word.line, decision) != decision {
+      fail Invalid { line: row.line, message: "line {first_row} decides this word differently" }
+    }
+  })
+
+  decided
+}
+
+fn read_line(row: Row) -> Int {
+  row.read_cell("line").parse_digits(10)
+    else fail Invalid { line: row.line, message: "line isn't the line of a word" }
+}
+
+fn fits(cell: Str, word: Word) -> Bool {
+  cell == word.text or cell == documents.masked_word or cell == documents.as_listed(word.text)
+}
+
+fn read_decision(row: Row, names: Map<Text, Text>) -> Decision {
+  cell = row.read_cell("decision")
+  if cell == cannot_tell_mark { return :cannot_tell }
+  name = names.get(unicode.nfc(cell)) else fail Invalid {
+    line: row.line,
+    message: "decision must be ? or a name in the speakers file",
+  }
+
+  :speaker(name)
+}
+
+// If two names share a spelling, the list's wins, so that a list always reads back as it was meant.
+fn names_by_spelling(segments: [Segment]) -> Map<Text, Text> {
+  var names = Map.of(segments, segment => (segment.speaker, segment.speaker))
+  for name in names.keys() { names[documents.as_listed(name)] = name }
+  names
+}
 
 // Returns the same words, with the voices that they have once the decisions are made.
 pub fn apply(take words: List<Spoken>, decided: Decisions) -> List<Spoken> {

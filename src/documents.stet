@@ -10,6 +10,9 @@ import ./turns { Turn }
 // A silence this long starts a new paragraph within a turn.
 const paragraph_pause = 3 * timing.second
 
+// What the list shows in place of a closed word.
+pub const masked_word = "[closed]"
+
 pub fn archival(all_turns: [Turn], closed: [Passage], day: time.Date) -> Text {
   var page = "ARCHIVAL TRANSCRIPT, as of {day}\n"
   if not closed.is_empty() {
@@ -35,7 +38,7 @@ pub fn public(blocks: [Block], day: time.Date) -> Text {
 
 // Closed words are masked here too, so that the archival transcript is the only file to hold them.
 pub fn uncertain_list(words: [Spoken], closed: [Passage]) -> Text {
-  var writer = csv.Writer.for_people(',', line_ending: :lf)
+  var writer = list_writer()
   writer.write_row(["line", "start", "end", "word", "reason", "speakers"])
   for spoken in words {
     :uncertain(names) = spoken.voice else continue
@@ -44,7 +47,7 @@ pub fn uncertain_list(words: [Spoken], closed: [Passage]) -> Text {
       "{word.line}",
       timing.exact(word.span.start),
       timing.exact(word.span.end),
-      if access.is_hidden(word.span, closed) { "[closed]" } else { word.text },
+      if access.is_hidden(word.span, closed) { masked_word } else { word.text },
       if names.is_empty() { "no speaker" } else { "tie" },
       names.join(" or "),
     ])
@@ -52,6 +55,16 @@ pub fn uncertain_list(words: [Spoken], closed: [Passage]) -> Text {
 
   // Without the byte-order mark, Excel garbles accents and syllabics.
   "\u{feff}{writer.take_text()}"
+}
+
+fn list_writer() -> csv.Writer { csv.Writer.for_people(',', line_ending: :lf) }
+
+// Returns a word or a name as the list has it, with a ' before whatever could run as a formula.
+pub fn as_listed(text: Str) -> Text {
+  var writer = list_writer()
+  writer.write_row(["", text])
+  rows = csv.rows(writer.take_text(), ',') catch _ { panic("a written row can be read") }
+  rows[0][1]
 }
 
 fn notice(passage: Passage) -> Text {

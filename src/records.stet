@@ -126,6 +126,8 @@ fn Row.trimmed(self, column: Str) -> Str {
   unicode.trim(@cells[@header.names.find(column) else panic("the header has this column")])
 }
 
+pub fn Row.is_blank(self, column: Str) -> Bool { @trimmed(column).is_empty() }
+
 pub fn Row.read_cell(self, column: Str) -> Text {
   cell = @trimmed(column)
   if cell.is_empty() { fail Invalid { line: @line, message: "{column} is blank" } }
