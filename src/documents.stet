@@ -3,6 +3,7 @@ import csv
 import time
 import ./access { Block }
 import ./attribution { Spoken, Voice }
+import ./decisions { Decisions }
 import ./records { Passage }
 import ./timing
 import ./turns { Turn }
@@ -36,20 +37,32 @@ pub fn public(blocks: [Block], day: time.Date) -> Text {
   page
 }
 
-// Closed words are masked here too, so that the archival transcript is the only file to hold them.
-pub fn uncertain_list(words: [Spoken], closed: [Passage]) -> Text {
+// `by_overlap` has the words before any decision is applied. Closed words are masked here too, so
+// that the archival transcript is the only file to hold them.
+pub fn uncertain_list(by_overlap: [Spoken], decided: Decisions, closed: [Passage]) -> Text {
   var writer = list_writer()
-  writer.write_row(["line", "start", "end", "word", "reason", "speakers"])
-  for spoken in words {
-    :uncertain(names) = spoken.voice else continue
+  writer.write_row(["line", "start", "end", "word", "reason", "speakers", "decision"])
+  for spoken in by_overlap {
     word = spoken.word
+    if spoken.voice is :certain(_) and not decided.has(word.line) { continue }
+    (reason, speakers): (Text, Text) = match spoken.voice {
+      :certain(name) => ("overlap", name)
+      :uncertain(names) => (if names.is_empty() { "no speaker" } else { "tie" }, names.join(" or "))
+      :unclear => panic("only a decision makes a word unclear")
+    }
+
     writer.write_row([
       "{word.line}",
       timing.exact(word.span.start),
       timing.exact(word.span.end),
       if access.is_hidden(word.span, closed) { masked_word } else { word.text },
-      if names.is_empty() { "no speaker" } else { "tie" },
-      names.join(" or "),
+      reason,
+      speakers,
+      match decided.get(word.line) {
+        some(:speaker(name)) => name
+        some(:cannot_tell) => decisions.cannot_tell_mark
+        none => ""
+      },
     ])
   }
 

@@ -1,4 +1,3 @@
-import ./decisions
 import ./helpers { script, tenths }
 import ./murmurs
 import ./records { Word }
@@ -73,10 +72,10 @@ test "the list has each uncertain word, but no closed word and no formula" {
     voice: :uncertain([]),
   }
 
-  expect uncertain_list(story() + [stray], closed()) == """
-    \u{feff}line,start,end,word,reason,speakers
-    "6","00:00:02.000","00:00:02.500","[closed]","tie","A or B"
-    "10","00:00:05.000","00:00:05.100","'=a,b","no speaker",""
+  expect uncertain_list(story() + [stray], Decisions(), closed()) == """
+    \u{feff}line,start,end,word,reason,speakers,decision
+    "6","00:00:02.000","00:00:02.500","[closed]","tie","A or B",""
+    "10","00:00:05.000","00:00:05.100","'=a,b","no speaker","",""
 
     """
 }

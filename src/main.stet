@@ -1,4 +1,4 @@
-// The command: reads an interview's three files, and writes its three documents into a folder.
+// The command: reads an interview's files, and writes its three documents into a folder.
 import cli
 import io
 import printf
@@ -7,6 +7,7 @@ import time
 import zone
 import ./access
 import ./attribution
+import ./decisions
 import ./documents
 import ./murmurs
 import ./records
@@ -15,14 +16,15 @@ import ./turns
 // Joins timed words and speakers into an archival transcript, a public transcript and a list of
 // uncertain words. Each input is a CSV file, with times such as 83.25 or 1:23.25.
 data Options {
-  words: cli.File,     // columns start, end and word
+  words: cli.File,  // columns start, end and word
   speakers: cli.File,  // columns start, end and speaker
-  closed: cli.File,    // columns start, end and until; just the header if nothing is closed
-  out: cli.File,       // the folder for archival.txt, public.txt and uncertain.csv
-  as_of: time.Date?,   // the day of publication, as YYYY-MM-DD, if it isn't today
-  brief: Brief = 2s,   // the longest interruption that can stay inside a turn
+  closed: cli.File,  // columns start, end and until; just the header if nothing is closed
+  out: cli.File,  // the folder for archival.txt, public.txt and uncertain.csv
+  decisions: cli.File?,  // a filled-in copy of uncertain.csv: columns line, word and decision
+  as_of: time.Date?,  // the day of publication, as YYYY-MM-DD, if it isn't today
+  brief: Brief = 2s,  // the longest interruption that can stay inside a turn
   murmur: List<Text>,  // a word to treat as a murmur, beside the English and French ones
-  allow_empty: Bool,   // go on even if a closed passage holds no words, as for a song or a silence
+  allow_empty: Bool,  // go on even if a closed passage holds no words, as for a song or a silence
 }
 
 Options is cli.Cli {
@@ -30,6 +32,7 @@ Options is cli.Cli {
   speakers as "SPEAKERS"
   closed as "CLOSED"
   out as "-o --out FOLDER"
+  decisions as "--decisions FILE"
   as_of as "--as-of DATE"
   brief as "--brief TIME"
   murmur as "--murmur WORD"
@@ -52,10 +55,7 @@ table Output | file: Str       | mode: Int? {
 claim never uses files except [files.read, save]
 claim never uses save except [run]
 
-fn read_records<T: Owned>(
-  file: cli.File,
-  parse: fn(Str) -> List<T> fails records.Invalid,
-) -> List<T> {
+fn read_records<T: Owned>(file: cli.File, parse: fn(Str) -> T fails records.Invalid) -> T {
   // A file that's missing is never taken for an empty one.
   claim if succeeds { io.read returned _ }
 
@@ -72,8 +72,10 @@ fn today() -> time.Date {
 }
 
 fn check_inputs_are_safe(options: Options) {
+  var inputs: List<cli.File> = [options.words, options.speakers, options.closed]
+  if options.decisions is some(file) { inputs.push(file) }
   for output in Output.all {
-    for input in [options.words, options.speakers, options.closed] {
+    for input in inputs {
       is_same = io.is_same_file(input.path(), "{options.out.path()}/{output.file}") catch e {
         fail Failure.refused(e.unquoted())
       }
@@ -129,9 +131,11 @@ fn warn_of_slips(
 }
 
 fn run(options: Options) {
-  // Nothing is written until all three files have been accepted and none is in harm's way.
+  // Nothing is written until all the inputs have been accepted and none is in harm's way.
   claim before save(_, _) {
-    read_records.calls.size == 3 and read_records never failed and check_inputs_are_safe returned _
+    read_records.calls.size == (if options.decisions is none { 3 } else { 4 })
+      and read_records never failed
+      and check_inputs_are_safe returned _
   }
 
   // A file that's refused is never taken for an empty one.
@@ -139,6 +143,7 @@ fn run(options: Options) {
     records.read_words returned _
       and records.read_segments returned _
       and records.read_passages returned _
+      and (options.decisions is none or decisions.read returned _)
   }
 
   // A run may be cut short once public.txt is out, so its warnings can't wait until the end.
@@ -157,9 +162,17 @@ fn run(options: Options) {
   words = read_records(options.words, records.read_words)
   segments = read_records(options.speakers, records.read_segments)
   passages = read_records(options.closed, records.read_passages)
+  decided = match options.decisions {
+    some(file) => read_records(file, text => decisions.read(text, words, segments))
+    none => decisions.Decisions()
+  }
+
   check_inputs_are_safe(options)
   day = options.as_of else today()
-  spoken = attribution.attribute(words, segments)
+  closed = access.closed_on(passages, day)
+  by_overlap = attribution.attribute(words, segments)
+  list = documents.uncertain_list(by_overlap, decided, closed)
+  spoken = decisions.apply(by_overlap, decided)
   empty = access.empty_on(passages, spoken, day)
   if not options.allow_empty and empty.first() is some(passage) {
     fail Failure.refused(
@@ -175,19 +188,20 @@ fn run(options: Options) {
     murmurs: murmurs.Vocabulary.new(options.murmur),
   }
 
-  closed = access.closed_on(passages, day)
   save(options.out.path(), output => match output {
     :public => documents.public(access.public_blocks(spoken, passages, day, rules), day)
     :archival => documents.archival(turns.assemble(spoken, rules), closed, day)
-    :uncertain => documents.uncertain_list(spoken, closed)
+    :uncertain => list
   }) catch e {
     fail Failure.write_failed("{e.unquoted()}, so the output may be incomplete or out of date")
   }
 
-  uncertain = spoken.count(each => each.voice is :uncertain(_))
+  uncertain = spoken.count(each => each.voice is not :certain(_))
+  named = decided.count((_, decision) => decision is :speaker(_))
+  decided_part = if options.decisions is none { "" } else { "{named.with_commas()} decided, " }
   hidden = words.count(word => access.is_hidden(word.span, closed))
   io.write_stdout(
-    "{words.size.with_noun("word")}: {uncertain.with_commas()} uncertain, "
+    "{words.size.with_noun("word")}: {uncertain.with_commas()} uncertain, {decided_part}"
       + "{hidden.with_commas()} closed as of {day}\n"
   ) catch e {
     fail Failure.write_failed("the files were written, but the summary wasn't: {e.unquoted()}")

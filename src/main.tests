@@ -52,8 +52,8 @@ test "the example's three documents" with scenarios {
 
       """
     expect output("uncertain.csv") == """
-      \u{feff}line,start,end,word,reason,speakers
-      31,00:00:13.200,00:00:13.600,north.,tie,Paul or Thérèse
+      \u{feff}line,start,end,word,reason,speakers,decision
+      31,00:00:13.200,00:00:13.600,north.,tie,Paul or Thérèse,
 
       """
   })

@@ -198,6 +198,7 @@ fn uncertain_rows(said: [Said]) -> List<List<Text>> {
     if word.is_closed { "[closed]" } else { word.text },
     if word.names.is_empty() { "no speaker" } else { "tie" },
     word.names.join(" or "),
+    "",
   ])
 }
 

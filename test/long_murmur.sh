@@ -29,4 +29,4 @@ awk 'BEGIN {
 }' > story
 tail -n +2 out/archival.txt | cmp - story
 tail -n +2 out/public.txt | cmp - story
-test "$(grep -c ',mm,tie,Bob or Cy or Dee$' out/uncertain.csv)" = 100000
+test "$(grep -c ',mm,tie,Bob or Cy or Dee,$' out/uncertain.csv)" = 100000
