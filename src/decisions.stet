@@ -36,6 +36,21 @@ pub fn read(text: Str, words: [Word], segments: [Segment]) -> Decisions {
   decided
 }
 
+// A row of an earlier list that has a decision. `row` is its own line, and `line` is its word's.
+pub data Listed { row: Int, line: Int }
+
+pub fn has_column(list: [u8]) -> Bool { records.has_column(list, "line", "decision") }
+
+// Reads which words an earlier list decides. Nothing else matters, since a decision may change.
+pub fn read_listed(text: Str) -> List<Listed> {
+  var listed = List<Listed>()
+  records.for_each_row(text, ["line", "decision"], row => {
+    if not row.is_blank("decision") { listed.push(Listed { row: row.line, line: read_line(row) }) }
+  })
+
+  listed
+}
+
 fn read_line(row: Row) -> Int {
   row.read_cell("line").parse_digits(10)
     else fail Invalid { line: row.line, message: "line isn't the line of a word" }

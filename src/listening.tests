@@ -1,6 +1,7 @@
 // Runs the real main through rounds of listening, on a simulated machine.
 import csv
-import server/scenarios { CommandResult, read_file, run_command, write_file }
+import file_details
+import server/scenarios { CommandResult, check_concurrent, read_file, run_command, write_file }
 import ./main
 
 const command = "words.csv speakers.csv closed.csv --as-of 2020-01-01"
@@ -129,5 +130,137 @@ test "the decisions file is never replaced" with scenarios {
     expect run_command("{command} --out out --decisions out/{name}")
       == refusal("out/{name} would be replaced by {name}")
     expect files_in("out") == before
+  })
+}
+
+fn lost_refusal(line: Int) -> CommandResult {
+  refusal(
+    "out/uncertain.csv, line {line}: this decision would be lost, so give a copy of this list by "
+      + "--decisions, or delete the list"
+  )
+}
+
+test "a run that would lose a decision is refused, with or without the option" with scenarios {
+  with_interview(() => {
+    expect run_with(filled_list).exit_code == 0
+    before = files_in("out")
+
+    // A refused run gives no warning, even of a passage that would open.
+    write_file("closed.csv", "start,end,until\n3,4,1999-12-31\n")
+    expect run_command("{command} --out out") == lost_refusal(2)
+    expect run_with("line,word,decision\n4,Mm-hmm.,Ann\n") == lost_refusal(3)
+    expect run_with("line,word,decision\n4,Mm-hmm.,\n7,When?,Bob\n") == lost_refusal(2)
+    expect files_in("out") == before
+  })
+}
+
+test "a decision may be changed" with scenarios {
+  with_interview(() => {
+    expect run_with(filled_list).exit_code == 0
+    expect run_with("line,word,decision\n4,Mm-hmm.,Ann\n7,When?,?\n")
+      == summary("1 uncertain, 1 decided, 0 closed")
+  })
+}
+
+test "whatever is typed into the folder's own list is kept" with scenarios {
+  with_interview(() => {
+    expect run_command("{command} --out out").exit_code == 0
+    row = each("3,,,lost,,,?", "3,,,moved,,,bob", "99,,,,,,Bob")
+    write_file("out/uncertain.csv", "{output("uncertain.csv")}{row}\n")
+    before = files_in("out")
+    expect run_command("{command} --out out") == lost_refusal(4)
+    expect run_with(filled_list) == lost_refusal(4)
+    expect files_in("out") == before
+  })
+}
+
+test "a list with no decision column stops nothing" with scenarios {
+  with_interview(() => {
+    header = "line,start,end,word,reason,speakers"
+    write_file(
+      "out/uncertain.csv",
+      each(
+        concat([""]),
+        concat(["\u{feff}{header}\n4,0,1,decision,tie,Ann or Bob\n"]),
+        concat(["{header}\r4,0,1,decision,tie,Ann or Bob\r"]),
+        concat(["{header}\n4,0,1,\"caf", [0xe9], "\n"]),
+        concat(["{header},\"notes, decision\",decisions\n4,0,1,a,tie,Ann or Bob,Bob,Bob\n"]),
+      ),
+    )
+    expect run_command("{command} --out out") == summary("2 uncertain, 0 closed")
+  })
+}
+
+test "a list that has the column but can't be read stops the run" with scenarios {
+  with_interview(() => {
+    expect run_with(filled_list).exit_code == 0
+    not_utf8 = ": save this file as UTF-8"
+    runs_on = "a quoted cell runs past the end of the line"
+    no_header = ", line 1: the header must name the columns line and decision"
+    (list, fault) = each(
+      (concat(["line;Decision\n4;Ren", [0xe9]]), not_utf8),
+      (concat([[0xff, 0xfe], filled_list.bytes.flat_map(byte => [byte, 0])]), not_utf8),
+      (concat(["line,word,decision\n4,\"Mm,\n"]), ", line 2: {runs_on}"),
+      (concat(["line,word,\"decision\n4,Mm,Bob\n"]), ", line 1: {runs_on}"),
+      (
+        concat(["line,decision\n4\n"]),
+        ", line 2: a row has a different number of cells than the header",
+      ),
+      (concat(["line,decision\nfour,Bob\n"]), ", line 2: line isn't the line of a word"),
+      (concat(["line,decision,decision\n4,,Bob\n"]), ", line 1: two columns are named decision"),
+      (concat(["word,decision\nWe,Bob\n"]), no_header),
+      (concat(["Tape 1,,\n{filled_list}"]), no_header),
+      (concat([filled_list.replace("\n", "\r")]), ", line 1: a CR isn't followed by an LF"),
+    )
+    write_file("out/uncertain.csv", list)
+    before = files_in("out")[..2]
+    stopped = refusal(
+      "out/uncertain.csv{fault}. This list may hold decisions, so move it out of the folder and "
+        + "give it by --decisions once it can be read, or delete it"
+    )
+    expect run_command("{command} --out out") == stopped and run_with(filled_list) == stopped
+    expect files_in("out")[..2] == before and scenarios.read_file_bytes("out/uncertain.csv") == list
+  })
+}
+
+test "a list that can't be opened isn't taken for one without decisions" with scenarios {
+  with_interview(() => {
+    expect run_with(filled_list).exit_code == 0
+    before = files_in("out")
+    scenarios.main_host().edit_disk(disk => {
+      disk.ignores_modes = false
+      with Fs, Disk, FileInfo, FileControl = edit disk {
+        file_details.chmod("out/uncertain.csv", 0o200)
+      }
+    })
+
+    outcome = run_command("{command} --out out")
+    expect outcome.exit_code == 2 and outcome.stderr.contains("This list may hold decisions")
+    expect files_in("out") == before
+  })
+}
+
+test "a run doesn't lose the decisions of another that's running beside it" with scenarios {
+  with_interview(() => {
+    write_file("decisions.csv", filled_list)
+    check_concurrent("{command} --out out", "{command} --out out --decisions decisions.csv")
+  })
+}
+
+test "whatever fails, a run without the decisions never replaces them" with scenarios {
+  with_interview(() => {
+    expect run_with(filled_list).exit_code == 0
+    before = files_in("out")
+    write_file("decisions.csv", "{filled_list}8,,,Later.,,,?\n")
+    expect run_command("{command} --out wanted --decisions decisions.csv").exit_code == 0
+    simulate(() => {
+      _ = run_command("{command} --out out --decisions decisions.csv")
+      expect run_command("{command} --out out").exit_code != 0
+    })
+
+    scenarios.power_loss()
+    for index, file in files_in("out") {
+      expect file == before[index] or file == files_in("wanted")[index]
+    }
   })
 }

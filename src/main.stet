@@ -7,7 +7,7 @@ import time
 import zone
 import ./access
 import ./attribution
-import ./decisions
+import ./decisions { Decisions }
 import ./documents
 import ./murmurs
 import ./records
@@ -60,9 +60,45 @@ fn read_records<T: Owned>(file: cli.File, parse: fn(Str) -> T fails records.Inva
   claim if succeeds { io.read returned _ }
 
   bytes = io.read(file.path()) catch e { fail Failure.refused(e.unquoted()) }
-  text = bytes.utf8() else fail Failure.refused("{file.text()}: save this file as UTF-8")
-  parse(text) catch e {
-    fail Failure.refused("{file.text()}, line {e.line}: {e.message}")
+  parse_file(file.text(), bytes, parse)
+}
+
+fn parse_file<T: Owned>(name: Str, bytes: [u8], parse: fn(Str) -> T fails records.Invalid) -> T {
+  text = bytes.utf8() else fail Failure.refused("{name}: save this file as UTF-8")
+  parse(text) catch e { fail Failure.refused("{name}, line {e.line}: {e.message}") }
+}
+
+// Returns an output's name as a message gives it.
+fn Output.name_in(self, folder: cli.File) -> Text { "{folder.text().trim_suffix("/")}/{@file}" }
+
+// Returns the rows of the folder's own list that have a decision.
+fn read_old_list(folder: cli.File) -> List<decisions.Listed> {
+  path: Path = "{folder.path()}/{Output.uncertain.file}"
+  bytes = {
+    if io.stat(path)?.kind != :file { return [] }
+    io.read(path)
+  } catch e {
+    fail Failure.refused(e.unquoted())
+  }
+
+  if not decisions.has_column(bytes) { return [] }
+  parse_file(Output.uncertain.name_in(folder), bytes, decisions.read_listed)
+}
+
+// Hours of listening mustn't be lost to a forgotten option, or to typing in the folder's own list.
+fn check_no_decision_is_lost(folder: cli.File, decided: Decisions) {
+  listed = read_old_list(folder) catch :refused(why) {
+    fail Failure.refused(
+      "{why}. This list may hold decisions, so move it out of the folder and give it by "
+        + "--decisions once it can be read, or delete it"
+    )
+  }
+
+  if listed.first_where(each => not decided.has(each.line)) is some(lost) {
+    fail Failure.refused(
+      "{Output.uncertain.name_in(folder)}, line {lost.row}: this decision would be lost, so give "
+        + "a copy of this list by --decisions, or delete the list"
+    )
   }
 }
 
@@ -87,10 +123,13 @@ fn check_inputs_are_safe(options: Options) {
   }
 }
 
-fn save(path: Path, contents: fn(Output) -> Text) {
+fn save(options: Options, decided: Decisions, contents: fn(Output) -> Text) {
   // A Folder follows no link, so a link can't lead the archival transcript to a public place.
-  folder = io.Folder.open_or_create(path)
+  folder = io.Folder.open_or_create(options.out.path())
   _lock = folder.lock()
+
+  // Another run may have saved its decisions since this one first looked.
+  check_no_decision_is_lost(options.out, decided)
   for output in Output.all { folder.save(output.file, contents(output), output.mode) }
 }
 
@@ -132,14 +171,14 @@ fn warn_of_slips(
 
 fn run(options: Options) {
   // Nothing is written until all the inputs have been accepted and none is in harm's way.
-  claim before save(_, _) {
+  claim before save(_, _, _) {
     read_records.calls.size == (if options.decisions is none { 3 } else { 4 })
       and read_records never failed
       and check_inputs_are_safe returned _
   }
 
   // A file that's refused is never taken for an empty one.
-  claim before save(_, _) {
+  claim before save(_, _, _) {
     records.read_words returned _
       and records.read_segments returned _
       and records.read_passages returned _
@@ -147,7 +186,7 @@ fn run(options: Options) {
   }
 
   // A run may be cut short once public.txt is out, so its warnings can't wait until the end.
-  claim before save(_, _) { warn_of_slips returned _ }
+  claim before save(_, _, _) { warn_of_slips returned _ }
 
   // No passage opens without a warning.
   claim before access.public_blocks(_, passages, day, _) {
@@ -164,10 +203,11 @@ fn run(options: Options) {
   passages = read_records(options.closed, records.read_passages)
   decided = match options.decisions {
     some(file) => read_records(file, text => decisions.read(text, words, segments))
-    none => decisions.Decisions()
+    none => Decisions()
   }
 
   check_inputs_are_safe(options)
+  check_no_decision_is_lost(options.out, decided)
   day = options.as_of else today()
   closed = access.closed_on(passages, day)
   by_overlap = attribution.attribute(words, segments)
@@ -188,11 +228,11 @@ fn run(options: Options) {
     murmurs: murmurs.Vocabulary.new(options.murmur),
   }
 
-  save(options.out.path(), output => match output {
+  save(options, decided, output => match output {
     :public => documents.public(access.public_blocks(spoken, passages, day, rules), day)
     :archival => documents.archival(turns.assemble(spoken, rules), closed, day)
     :uncertain => list
-  }) catch e {
+  }) catch io.Error(e) {
     fail Failure.write_failed("{e.unquoted()}, so the output may be incomplete or out of date")
   }
 
@@ -222,7 +262,7 @@ fn mention_old_transcript(folder: cli.File) {
   }
 
   if is_there {
-    name = system.unquoted_line("{folder.text().trim_suffix("/")}/{Output.public.file}")
+    name = system.unquoted_line(Output.public.name_in(folder))
     Log.line("turns: {name} is from an earlier run, and may show words that are now closed")
   }
 }

@@ -26,6 +26,8 @@ data Header { separator: csv.Separator, names: List<Text> }
 pub type Row { header: read Header, cells: List<Text>, pub readonly line: Int }
 
 const separators: List<csv.Separator> = [',', ';', '\t', '|']
+const any_separator = ascii_set(",;\t|")
+const line_breaks = ascii_set("\r\n")
 
 pub fn read_words(text: Str) -> List<Word> {
   read_timed(text, "word").map(row => Word { span: row.span, text: row.value, line: row.line })
@@ -78,6 +80,31 @@ pub fn for_each_row(text: Str, needed: [Str], visit: fn(Row) fails Invalid) {
 
     if not cells.all(cell => cell.is_blank()) { visit(Row { header, cells, line }) }
   }
+}
+
+// Says whether a table has a column beside its `key` column, even if the table can't be read.
+pub fn has_column(bytes: [u8], key: Str, column: Str) -> Bool {
+  // What's left is the same in UTF-8, UTF-16 and a spreadsheet's local encoding.
+  text = bytes.filter(byte => 0 < byte < 0x80).utf8_lossy().lower_ascii()
+  for index, line in text.split_in(line_breaks).filter(each => not each.is_empty()) {
+    if not line.contains(column) { continue }
+    names = loose_names(line, key)
+
+    // A title or a sort may have pushed the header down, but a word alone isn't a header.
+    if names.has(column) and (index == 0 or names.has(key)) { return true }
+  }
+
+  false
+}
+
+// Splits a line as a header that names `key` would be, or else at every separator.
+fn loose_names(text: Str, key: Str) -> List<Text> {
+  for separator in separators {
+    names = read_names(text, separator, 0) catch _ { continue }
+    if names.has(key) { return names }
+  }
+
+  text.split_in(any_separator).map(name => name.replace("\"", "").trim())
 }
 
 // The separator is the one by which the header names the columns, whatever the cells hold.
