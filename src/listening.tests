@@ -264,3 +264,50 @@ test "whatever fails, a run without the decisions never replaces them" with scen
     }
   })
 }
+
+// What a CSV writer, a spreadsheet or the decisions file treats in a special way.
+const awkward: List<Text> = [
+  "=",
+  "-",
+  "+",
+  "@",
+  "'",
+  "\"",
+  ",",
+  ";",
+  "|",
+  "?",
+  "007",
+  "e\u{301}",
+  "a b",
+  "[closed]",
+  "\u{feff}",
+]
+
+type Awkward = Int where 0 <= it <= 14
+
+fn spelled(pieces: (Awkward, List<Awkward>)) -> Text {
+  awkward[pieces.0] + pieces.1.first_items(3).map(piece => awkward[piece]).join("")
+}
+
+fn quoted(cell: Str) -> Text { "\"{cell.replace("\"", "\"\"")}\"" }
+
+test "a list can be given back however its words and names are spelled" (
+  pairs: List<((Awkward, List<Awkward>), (Awkward, List<Awkward>))>,
+) with scenarios {
+  with_interview(() => {
+    var words = "start,end,word\n", speakers = "start,end,speaker\n", rows = "line,word,decision\n"
+    for index, (word, name) in pairs {
+      words.add("{index},{index + 1},{quoted(spelled(word))}\n")
+      speakers.add("{index / 2},{index},{quoted(spelled(name))}\n")
+      rows.add("{index + 2},{quoted(spelled(word))},{quoted(spelled(name))}\n")
+    }
+
+    write_file("words.csv", words)
+    write_file("speakers.csv", speakers)
+    first = run_with(rows)
+    before = files_in("out")
+    expect first.exit_code == 0
+    expect run_with(output("uncertain.csv")) == first and files_in("out") == before
+  })
+}

@@ -38,10 +38,25 @@ data Interview {
   speaking: List<(Stretch, Person)>,
   closed: List<(Stretch, Until)>,
   brief: Int,
+  listened: List<(Int, Person?)> = [],  // a word's position, and who staff heard say it
 }
 
-// A word with all that the spec says of it. `names` are the speakers who fit it best.
-data Said { at: Stretch, kind: Kind, text: Text, line: Int, names: List<Text>, is_closed: Bool }
+// A word with all that the spec says of it. `fits` are the speakers who fit it best, and `names`
+// are those who may have said it, once its decision is made.
+data Said {
+  at: Stretch,
+  kind: Kind,
+  text: Text,
+  line: Int,
+  fits: List<Text>,
+  decision: Text,
+  names: List<Text>,
+  is_closed: Bool,
+}
+
+// The names of a certain word that staff couldn't tell. Like any uncertain word's, it isn't one
+// name.
+const unclear: List<Text> = ["?", "?"]
 
 // A word as a reader of a transcript sees it.
 data Seen { text: Text, label: Text, is_closed: Bool }
@@ -74,16 +89,35 @@ fn Interview.best_fits(self, word: Stretch) -> List<Text> {
   Person.all.filter(person => fits[Int(person)] == fits.max()).map(person => "{person.label}")
 }
 
+// Returns a word's decision cell. Staff can name only someone who's in the speakers file.
+fn Interview.decision_on(self, index: Int) -> Text {
+  (_, heard) = @listened.first_where(((at, _)) => at == index) else return ""
+  if heard is some(person) and @speaking.any(((_, who)) => who == person) {
+    person.label
+  } else {
+    "?"
+  }
+}
+
+fn names_after(decision: Text, fits: List<Text>) -> List<Text> {
+  if decision == "?" and fits.size == 1 { return unclear }
+  if decision == "?" or decision == "" { fits } else { [decision] }
+}
+
 fn Interview.said(self) -> List<Said> {
   passages = @passages()
   said = List.filled_by(@words.size, index => {
     word = @words[index]
+    fits = @best_fits(word.at)
+    decision = @decision_on(index)
     Said {
       at: word.at,
       kind: word.kind,
       text: @text_of(index),
       line: index + 2,
-      names: @best_fits(word.at),
+      fits,
+      decision,
+      names: names_after(decision, fits),
       is_closed: passages.any(((at, until)) => {
         until.is_closed and ticks(word.at).any(tick => at.holds(tick, word.at))
       }),
@@ -95,6 +129,7 @@ fn Interview.said(self) -> List<Said> {
 
 fn label(names: [Text]) -> Text {
   if names.is_empty() { return "Uncertain (no speaker)" }
+  if names == unclear { return "Uncertain (unclear)" }
   if names.size == 1 { names[0] } else { "Uncertain ({names.join(" or ")})" }
 }
 
@@ -191,14 +226,14 @@ fn Interview.public(self, said: [Said]) -> Text {
 }
 
 fn uncertain_rows(said: [Said]) -> List<List<Text>> {
-  said.filter(word => word.names.size != 1).map(word => [
+  said.filter(word => word.fits.size != 1 or word.decision != "").map(word => [
     "{word.line}",
     exact(word.at.start),
     exact(word.at.end()),
     if word.is_closed { "[closed]" } else { word.text },
-    if word.names.is_empty() { "no speaker" } else { "tie" },
-    word.names.join(" or "),
-    "",
+    ["no speaker", "overlap", "tie"][min(word.fits.size, 2)],
+    word.fits.join(" or "),
+    word.decision,
   ])
 }
 
@@ -210,6 +245,19 @@ fn Interview.write_files(self) {
   write_file("words", words)
   write_file("speakers", speakers)
   write_file("closed", closed)
+  @write_decisions([])
+}
+
+// Writes the decisions, for a words file from which the lines `removed` have been taken out.
+fn Interview.write_decisions(self, removed: [Int]) {
+  var rows = "line,word,decision\n"
+  for (index, _) in @listened {
+    if removed.has(index + 2) { continue }
+    line = index + 2 - removed.count(each => each < index + 2)
+    rows.add("{line},{@text_of(index)},{@decision_on(index)}\n")
+  }
+
+  write_file("decisions", rows)
 }
 
 // Reads the words back out of a transcript's paragraphs, with the label that a reader would give.
@@ -241,7 +289,8 @@ const command = "words speakers closed -o out --as-of 2020-01-01"
 
 // Runs the command, and returns what it printed. A drawn passage often holds no words.
 fn Interview.transcribe(self) -> Text {
-  outcome = run_command("{command} --allow-empty --brief {@brief * 500}ms")
+  option = if @listened.is_empty() { "" } else { " --decisions decisions" }
+  outcome = run_command("{command} --allow-empty --brief {@brief * 500}ms{option}")
   expect outcome.exit_code == 0
   outcome.stdout
 }
@@ -261,11 +310,36 @@ fn check_documents(interview: Interview) {
 
   expect output("archival.txt") == interview.archival(said)
   expect output("public.txt") == interview.public(said)
-  uncertain = uncertain_rows(said)
-  expect csv.rows(output("uncertain.csv"), ',')[1..] == uncertain
+  expect csv.rows(output("uncertain.csv"), ',')[1..] == uncertain_rows(said)
+  named = said.count(word => word.decision != "" and word.decision != "?")
   expect summary
-    == "{said.size.with_noun("word")}: {uncertain.size} uncertain, "
+    == "{said.size.with_noun("word")}: {said.count(word => word.names.size != 1)} uncertain, "
+      + (if interview.listened.is_empty() { "" } else { "{named} decided, " })
       + "{said.count(word => word.is_closed)} closed as of 2020-01-01\n"
+}
+
+fn outputs() -> List<Text> { ["public.txt", "archival.txt", "uncertain.csv"].map(output) }
+
+// Compares what a reader sees with and without the decisions, and then gives the list back.
+fn check_round_of_listening(interview: Interview) {
+  interview.write_files()
+  _ = Interview { ..interview, listened: [] }.transcribe()
+  before = outputs()
+  summary = interview.transcribe()
+  after = outputs()
+
+  decided = interview.listened.map(((index, _)) => interview.text_of(index))
+  for transcript in 0..2 {
+    (earlier, later) = (read_back(before[transcript]), read_back(after[transcript]))
+    expect earlier.size == later.size
+    for index, seen in later {
+      expect seen.text == earlier[index].text and seen.is_closed == earlier[index].is_closed
+      expect seen.label == earlier[index].label or decided.has(seen.text)
+    }
+  }
+
+  write_file("decisions", output("uncertain.csv"))
+  expect interview.transcribe() == summary and outputs() == after
 }
 
 // Takes the closed words out of the words file, and expects no change in the public transcript.
@@ -278,6 +352,8 @@ fn check_closed_words_leave_no_trace(interview: Interview) {
   rows = (read_file("words") else panic("the file was written"))
   kept = rows.lines().filter(row => not closed.any(word => row.ends_with(",{word.text}")))
   write_file("words", kept.join("\n"))
+  interview.write_decisions(closed.map(word => word.line))
+  write_file("out/uncertain.csv", "")  // Its lines have moved, so its decisions would stop the run.
   _ = interview.transcribe()
   expect output("public.txt") == before
 }
@@ -375,6 +451,18 @@ fn conversation(seed: u32) -> Interview {
   interview
 }
 
+// Staff listen to some of the words, and may come back to one.
+fn Interview.after_listening(self, seed: u32) -> Interview {
+  var rng = random.new(seed), listened = List<(Int, Person?)>()
+  if @words.is_empty() { return self }
+  for _ in 0..1 + rng.below(@words.size) {
+    heard: Person? = if rng.chance(0.4) { none } else { Person.all[rng.below(3)] }
+    listened.push((rng.below(@words.size), heard))
+  }
+
+  Interview { ..self, listened }
+}
+
 fn in_scene(scene: fn()) { scenarios.run(main.main, autostart: false, scene) }
 
 test "a crowded interview's documents match the model" (crowded: Crowded) with scenarios {
@@ -399,4 +487,26 @@ test "closed words leave no trace in a long conversation either" (seed: u32) wit
 test "a run is refused exactly when a closed passage holds no words" (crowded: Crowded)
     with scenarios {
   in_scene(() => check_empty_passage_is_refused(crowded.interview()))
+}
+
+test "with decisions, a crowded interview's documents match the model" (crowded: Crowded, seed: u32)
+    with scenarios {
+  in_scene(() => check_documents(crowded.interview().after_listening(seed)))
+}
+
+test "with decisions, a long conversation's documents match the model" (seed: u32) with scenarios {
+  set_time_limit(120s)
+  in_scene(() => check_documents(conversation(seed).after_listening(seed)))
+}
+
+test "decisions on closed words leave no trace either" (crowded: Crowded, seed: u32)
+    with scenarios {
+  in_scene(() => check_closed_words_leave_no_trace(crowded.interview().after_listening(seed)))
+}
+
+test "a decision changes only who said its word, and its list can be given back" (
+  crowded: Crowded,
+  seed: u32,
+) with scenarios {
+  in_scene(() => check_round_of_listening(crowded.interview().after_listening(seed)))
 }
