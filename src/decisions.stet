@@ -1,6 +1,6 @@
 // What staff decide, on listening, about who said a word.
 import unicode
-import ./attribution { Spoken }
+import ./attribution { Spoken, Voice }
 import ./documents
 import ./records { Invalid, Row, Segment, Word }
 
@@ -14,10 +14,15 @@ pub const cannot_tell_mark = "?"
 
 // Reads a decisions file, and refuses it at the first row that doesn't fit the interview.
 pub fn read(text: Str, words: [Word], segments: [Segment]) -> Decisions {
+  // A typo can't invent a word or a person.
+  claim if succeeds { are_known(result, words, segments) }
+
   positions = Map.of_pairs(List.filled_by(words.size, at => (words[at].line, at)))
   names = names_by_spelling(segments)
   var decided = Decisions(), first_rows = Map<Int, Int>()
   records.for_each_row(text, ["line", "word", "decision"], row => {
+    invariant are_known(decided, words, segments)
+
     if row.is_blank("decision") { return }
     at = positions.get(read_line(row))
       else fail Invalid { line: row.line, message: "line isn't the line of a word" }
@@ -34,6 +39,15 @@ pub fn read(text: Str, words: [Word], segments: [Segment]) -> Decisions {
   })
 
   decided
+}
+
+spec fn are_known(decided: Decisions, words: [Word], segments: [Segment]) -> Bool {
+  every line, decision in decided {
+    (any word in words { word.line == line })
+      and if decision is :speaker(name) {
+        any segment in segments { segment.speaker == name }
+      }
+  }
 }
 
 // A row of an earlier list that has a decision. `row` is its own line, and `line` is its word's.
@@ -73,6 +87,10 @@ fn read_decision(row: Row, names: Map<Text, Text>) -> Decision {
 
 // If two names share a spelling, the list's wins, so that a list always reads back as it was meant.
 fn names_by_spelling(segments: [Segment]) -> Map<Text, Text> {
+  claim every _, name in result {
+    any segment in segments { segment.speaker == name }
+  }
+
   var names = Map.of(segments, segment => (segment.speaker, segment.speaker))
   for name in names.keys() { names[documents.as_listed(name)] = name }
   names
@@ -80,6 +98,15 @@ fn names_by_spelling(segments: [Segment]) -> Map<Text, Text> {
 
 // Returns the same words, with the voices that they have once the decisions are made.
 pub fn apply(take words: List<Spoken>, decided: Decisions) -> List<Spoken> {
+  // No word's text, time or place changes, and so neither does whether it's closed.
+  claim result.size == (old words).size
+  claim every at in 0..result.size { result[at].word == (old words)[at].word }
+
+  // A word's voice follows from its own decision, and from no other.
+  claim every at in 0..result.size {
+    follows(result[at].voice, (old words)[at].voice, decided.get(result[at].word.line))
+  }
+
   for edit spoken in words {
     match decided.get(spoken.word.line) else continue {
       :speaker(name) => spoken.voice = :certain(name)
@@ -88,4 +115,19 @@ pub fn apply(take words: List<Spoken>, decided: Decisions) -> List<Spoken> {
   }
 
   words
+}
+
+spec fn follows(after: Voice, before: Voice, decision: Decision?) -> Bool {
+  match (decision, before) {
+    (some(:speaker(name)), _) => after == :certain(name)
+    (some(:cannot_tell), :certain(_)) => after is :unclear
+    else => after == before
+  }
+}
+
+// However the decisions on other words differ, a word comes out the same.
+pub proof fn others_dont_matter(words: List<Spoken>, one: Decisions, other: Decisions, at: Int) {
+  require 0 <= at < words.size
+  require one.get(words[at].word.line) == other.get(words[at].word.line)
+  claim apply(words, one)[at] == apply(words, other)[at]
 }

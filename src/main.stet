@@ -87,6 +87,11 @@ fn read_old_list(folder: cli.File) -> List<decisions.Listed> {
 
 // Hours of listening mustn't be lost to a forgotten option, or to typing in the folder's own list.
 fn check_no_decision_is_lost(folder: cli.File, decided: Decisions) {
+  claim if succeeds { read_old_list returned _ }
+  claim after read_old_list(_) returned listed {
+    fails or every each in listed { decided.has(each.line) }
+  }
+
   listed = read_old_list(folder) catch :refused(why) {
     fail Failure.refused(
       "{why}. This list may hold decisions, so move it out of the folder and give it by "
@@ -124,6 +129,11 @@ fn check_inputs_are_safe(options: Options) {
 }
 
 fn save(options: Options, decided: Decisions, contents: fn(Output) -> Text) {
+  // The folder's list is checked before any file is replaced.
+  claim before io.Folder.save(_, _, _, _, _) {
+    check_no_decision_is_lost(decided: decided) returned _
+  }
+
   // A Folder follows no link, so a link can't lead the archival transcript to a public place.
   folder = io.Folder.open_or_create(options.out.path())
   _lock = folder.lock()
