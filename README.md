@@ -22,6 +22,7 @@ Build it with `stet build`, and try the example:
 | Option | |
 |-|-|
 | `-o`, `--out FOLDER` | Where to write. Give each interview its own folder. |
+| `--decisions FILE` | What staff decided on listening, as a filled-in copy of uncertain.csv. |
 | `--as-of 2030-01-31` | The day of publication. It's today by default. |
 | `--brief 1.5s` | The longest interruption that can stay inside a turn. It's 2s by default. |
 | `--murmur WORD` | One more word to treat as a murmur. It can be repeated. |
@@ -30,13 +31,14 @@ Build it with `stet build`, and try the example:
 It exits with 0 on success, 2 for a bad option or input (nothing is written, and older output stays), and 3 if it couldn't write a file, a warning or its summary. If an input is refused and the folder has a public.txt, it adds that this file is from an earlier run, and may show words that are now closed.
 
 ## Input
-Three UTF-8 CSV files, each with a header. Rows may be in any order, and other columns are ignored.
+Three UTF-8 CSV files, and the decisions if there are any, each with a header. Rows may be in any order, and other columns are ignored.
 
 | File | Columns | |
 |-|-|-|
 | Words | `start,end,word` | Punctuation goes with its word. |
 | Speakers | `start,end,speaker` | Records may overlap. |
 | Closed passages | `start,end,until` | `until` is the last closed day, as YYYY-MM-DD. If nothing is closed, give just the header. |
+| Decisions | `line,word,decision` | See [Recording what you hear](#recording-what-you-hear). |
 
 A time is `83.25` (seconds), `1:23.25` or `0:01:23.25`. Cells may be separated by commas, tabs or semicolons, and with semicolons a time may be `83,25`.
 
@@ -45,15 +47,50 @@ A passage that's closed on the day of publication and overlaps no word stops the
 Every passage that's open gets a warning, which gives its line and its date. Read those too, since 1945 typed for 2045 opens a passage.
 
 ## Output
-Each run replaces these files, so make corrections in the inputs or in a copy.
+Each run replaces these files, so make corrections in the inputs, the decisions or a copy.
 
 - **archival.txt** has every word, with closed ones in `{braces}`. It isn't for the public.
 - **public.txt** leaves out any word that overlaps a closed passage at all, and marks the gap.
-- **uncertain.csv** is for staff. It gives each uncertain word's line in the words file, its times, and who might have said it. A closed word is shown as `[closed]`.
+- **uncertain.csv** is for staff. It lists each word that the overlap leaves uncertain or that has a decision, with its line in the words file, its times, and its `decision`. `reason` (`tie`, `no speaker` or `overlap`) and `speakers` always give the overlap's answer. A closed word is shown as `[closed]`.
 
-A word goes to the speaker who overlaps it most. If there's a tie, or nobody overlaps it, it's marked `Uncertain`. A brief murmur ("mm-hmm", "ouais"), or a brief stretch of uncertain words, stays in `[brackets]` inside a turn if the same speaker goes on to say more than a murmur after it. A "yes" that answers a question gets its own turn. A murmur is attributed like any other word, so one that the storyteller's records overlap most is shown as the storyteller's own.
+Unless staff decide otherwise, a word goes to the speaker who overlaps it most. If there's a tie, or nobody overlaps it, it's marked `Uncertain`. A brief murmur ("mm-hmm", "ouais"), or a brief stretch of uncertain words, stays in `[brackets]` inside a turn if the same speaker goes on to say more than a murmur after it. A "yes" that answers a question gets its own turn. A murmur is attributed like any other word, so one that the storyteller's records overlap most is shown as the storyteller's own.
+
+## Recording what you hear
+1. Run the command, as above, and copy the list out of its folder.
+
+       cp tmp/example/uncertain.csv tmp/decisions.csv
+
+2. Listen, and fill in the copy's `decision` column with a name from the speakers file, or `?` for "listened, and can't tell". Leave the rest blank. To correct any other word, add a row with its `line` in the words file and its `word`, which may be `[closed]`. Other columns are ignored, even the times. Save it as UTF-8 CSV.
+
+   ```text
+   line,start,end,word,reason,speakers,decision
+   31,00:00:13.200,00:00:13.600,north.,tie,Paul or Thérèse,Thérèse
+   37,,,Oui.,,,?
+   ```
+
+3. Run the command again, with the copy.
+
+       tmp/main example/words.csv example/speakers.csv example/closed.csv --out tmp/example --decisions tmp/decisions.csv
+
+   It prints `36 words: 1 uncertain, 1 decided, 6 closed as of` and the day. "Decided" counts the words that were given a name, and "uncertain" those that are uncertain now. Both include closed words. The transcripts end:
+
+   ```text
+   [00:00:14] Paul: Did you ever go back?
+
+   [00:00:16] Uncertain (unclear): Oui.
+   ```
+
+   Above that, "north." now ends Thérèse's turn, with no mark. A `?` leaves an uncertain word as it is, and makes a certain one `Uncertain (unclear)`.
+
+4. The new uncertain.csv holds all the work so far. Copy it for the next round, and give `--decisions` on every later run.
+
+A row with a decision stops the run if its `line` isn't a word's, its `word` isn't that word, its name isn't in the speakers file, or an earlier row decides that word differently.
+
+A run is also refused if the folder's uncertain.csv has a decision for a line that the run has none for, or has a `decision` column and can't be read. That happens if you forget the option or type into the folder's own list, and giving a copy of that list mends it. A decision may be changed freely. To withdraw one, or once the lines of the words file have moved, correct your copy and delete the folder's list.
 
 ## Limits
+- `[closed]` fits any word, even once its passage has opened. So if lines of the words file move, such a row decides whichever word is now on its line, with no warning. So does a row whose line now holds another word that's spelled the same.
+- A speaker whose name is `?` can't be given a word by a decision.
 - A story's last word that's also a murmur, with the listener's murmur before it, can't be told from a listener's word. In "Then I could / mm / see.", the "mm" ends the turn, and "see." gets a turn of its own or goes in brackets in the listener's.
 - Only punctuation tells an answer from a murmur. The "Yes." after "is that right?" stays in brackets in the interviewer's turn. A murmur gets a turn, and so breaks a story, after a listener's "Really?", a doubtful "Smith(?)", an unlisted tag such as "tsé?", or a "?" that's a record of its own. Every word keeps its speaker either way.
 - "Paul" and "paul" are two speakers, with no warning.
@@ -63,23 +100,26 @@ A word goes to the speaker who overlaps it most. If there's a tie, or nobody ove
 ## What's proved and what's tested
 Proved, for any words, speakers and passages:
 - **Order.** Sorting the words and grouping them into turns keeps each word exactly once, in order of time, with the speaker that it was given. Words that start together keep their order.
-- **Speakers.** A word is given to a speaker when, and only when, that speaker's records cover some of it, and more than anyone else's do. Time that two of a speaker's records share counts once. Otherwise the word is uncertain, and names everyone who ties for the most, once each, and nobody else.
+- **Speakers.** Before any decisions, a word is given to a speaker when, and only when, that speaker's records cover some of it, and more than anyone else's do. Time that two of a speaker's records share counts once. Otherwise the word is uncertain, and names everyone who ties for the most, once each, and nobody else.
+- **Decisions.** Making the decisions changes no word's text, times or place in the order, which is all that decides whether it's closed. A word's speaker depends only on the overlap and the decision for its own line: a name gives it to that speaker, `?` makes a certain word unclear, and any other word stays as it was. A decisions file that's accepted decides only lines that hold a word, and names only people in the speakers file. That each row becomes the right decision is only tested.
 - **Turns.** Any number of brief murmurs and brief uncertain stretches stay inside a speaker's turn when that speaker said anything before them, even just a murmur, and says more than a brief murmur after them, with nothing but such murmurs and stretches between. An answer to a question doesn't count as a murmur. Every other change of speaker starts a turn, and nothing else does but a gap in the public transcript. A turn opens and closes with its own speaker's words.
 - **Closed words.** The public turns hold no word that overlaps a passage still closed on the given day, and hold every other word exactly once.
 - **Gaps.** Each passage that's still closed has exactly one gap among the public turns, in order of time, and there are no other gaps. Every word above a gap ends by the time its passage starts, and no word below it starts before the passage ends.
 - **Empty passages.** Without `--allow-empty`, the public turns are never made while a passage that's closed on the given day overlaps no word. That no other passage is refused as empty, and which line is named, is only tested.
 - **Open passages.** The public turns are never made until a warning has been written to standard error for each passage that's open on the given day. What it says, and that there's just one, is only tested.
-- **Refusals.** No file is changed until the words, the speakers and the closed passages have each been read and accepted, and any warnings have been given. Which rows get a file refused is only tested, and so are the warning about an empty passage and the line about an earlier public.txt.
+- **Refusals.** No file is changed until the words, the speakers, the closed passages and any decisions have each been read and accepted, and any warnings have been given. Which rows get a file refused is only tested, and so are the warning about an empty passage and the line about an earlier public.txt.
+- **Earlier decisions.** No file is replaced until the folder's list has been looked for, and the run has a decision for each line that was found decided there. Finding those lines is only tested.
 
-The first five are about the records that were read and the turns that are made of them, before those become text. They don't rule out a crash, such as running out of memory. The proof about turns takes on trust which words are murmurs, and which end a question.
+The first six are about the records that were read and the turns that are made of them, before those become text. They don't rule out a crash, such as running out of memory. The proof about turns takes on trust which words are murmurs, and which end a question.
 
 Only tested:
 - Reading the files and options, which includes refusing each bad row at its own line and skipping none, and finding today's date.
 - Recognizing murmurs and questions.
 - Handing the right records to each proved step, and writing the results out: labels, brackets, braces, paragraphs, notices, and all of uncertain.csv, including its masking of closed words.
-- Saving: each file is whole after a kill, a power loss or a failing disk, public.txt is replaced first, and two runs at once don't mix their files.
+- Saving: each file is whole after a kill, a power loss or a failing disk, public.txt is replaced first, and two runs at once don't mix their files or lose each other's decisions.
+- That a run's uncertain.csv, given back as the decisions, writes the same three files.
 - That the public transcript is the same as if the closed words had never been said.
 
-src/model.tests compares both transcripts in full, and every cell of the list, with a separate model of the spec. It does so on small, crowded interviews and on long conversations, both generated. One script runs 200,000 murmurs in a row, and another a million words, which takes about 3 seconds and 420 MB.
+src/model.tests compares both transcripts in full, and every cell of the list, with a separate model of the spec. It does so on small, crowded interviews and on long conversations, both generated, with and without decisions. One script runs 200,000 murmurs in a row, and another a million words, which takes about 3 seconds and 420 MB. A third decides a million uncertain words, in a run of about 4 seconds and 800 MB.
 
 Checked at run time: the program can reach only the files that package.stet lists.
