@@ -14,8 +14,10 @@ transcribe --out out
 grep -q '^1,000,000 words: 1,000,000 uncertain, 0 closed' summary
 
 # Of every ten words, staff give six to Ann and three to Bob, and can't tell the last.
-awk 'NR == 1 { print; next } { n = (NR - 2) % 10; print $0 (n < 6 ? "Ann" : n < 9 ? "Bob" : "?") }' \
-  out/uncertain.csv > decisions.csv
+awk 'NR == 1 { print; next } {
+  n = (NR - 2) % 10
+  print $0 (n < 6 ? "Ann" : n < 9 ? "Bob" : "?")
+}' out/uncertain.csv > decisions.csv
 transcribe --out out --decisions decisions.csv
 grep -q '^1,000,000 words: 100,000 uncertain, 900,000 decided, 0 closed' summary
 tr -d '"' < out/uncertain.csv | cmp - decisions.csv
