@@ -137,6 +137,8 @@ fn floor_at_each_word(runs: [Run]) -> List<Voice> {
   var by_word = List<Voice>()
   for index, run in runs {
     invariant by_word.size == end_of(runs[..index])
+
+    // Each word so far has the floor of the run that it's in.
     invariant every done in 0..index {
       every at in runs[done].start..runs[done].end { by_word[at] == floors[done] }
     }
