@@ -1,7 +1,7 @@
 # Notes
 
 ## Open questions about the spec
-None.
+- What should uncertain.csv's `decision` column show when a NEW name is `?`, or is another speaker's name in the speakers file, as after `--name Ann=Bob --name Bob=Ann`? The ticket asks for NEW, but a decision of `Bob` must still mean the file's Bob, so the list would give the word to someone else when it's given back (rule 10). OLD alone would show two people as Ann (rule 13). For now, just those cells say `Bob (was Ann)`, which a decision may say too.
 
 ## Rules that must always hold
 1. Every word appears exactly once in the archival transcript, in order of time.
@@ -15,6 +15,9 @@ None.
 9. A decision changes only who said its own word: never another word's speaker, nor any word's text or order, nor whether it's closed.
 10. Giving back a copy of a run's uncertain.csv as the decisions, with all else the same, writes the same three files.
 11. No file is changed while the folder's uncertain.csv has a decision for a `line` that the run has none for, or has a `decision` column and can't be read.
+12. Naming speakers by `--name` changes only what they're called: never who said a word, where a turn or paragraph starts, or any word's text, even one that's spelled like OLD.
+13. Two different speakers are never shown under the same name.
+14. A decisions file that's accepted without `--name` gives each word to the same person with it.
 
 ## Other rules
 The owner has settled these, as built:
@@ -40,11 +43,13 @@ And these are the rest:
 - A refusal names the line that's at fault. The header alone decides a file's separator, which may also be a bar. It's refused if it names a needed column twice.
 - A decisions row that's passed over must still be a whole row, with as many cells as the header. A refusal names the first row that's at fault in any way.
 - A decision of `?` always means "can't tell", even if a speaker has that name. A name may have the `'` that uncertain.csv puts before what looks like a formula. If that spelling is also another speaker's name, it means the one that uncertain.csv would mean.
+- Each side of a `--name` is read like a cell of the speakers file: spaces and tabs at its ends are dropped, and it's refused if it holds a line break or isn't UTF-8. The same OLD twice is refused even with the same NEW. A speaker may be given the name that they already have, or one that another `--name` frees.
+- If `NEW (was OLD)` is itself someone's name, the list repeats `(was OLD)` until it isn't.
 - A word that's given the speaker that it already had counts as decided. Neighboring unclear words are one uncertain stretch, whoever overlaps them.
 - Only `line` and `decision` are read from the folder's uncertain.csv. It counts as having a `decision` column even if its header is damaged, has rows above it, or isn't UTF-8. A list that can't be opened stops the run too, since it may have one.
 - The folder's uncertain.csv is checked again just before the files are saved. A run that's refused only then, because the list has just changed, has already given its warnings.
 - Warnings come in the order of the closed passages' file. An open passage's says that `--as-of` opens it if it's still closed today, and otherwise that its date has passed. A refused run opens nothing, and gives no warnings.
-- The line about an earlier public.txt also follows a refusal for a bad time zone, but not one for a bad command line. If the folder can't be looked into, the line says that instead.
+- The line about an earlier public.txt also follows a refusal for a bad time zone, but not one for a bad command line. A `--name` gets it only if it doesn't fit the speakers file. If the folder can't be looked into, the line says that instead.
 - A run that can't print one of its warnings exits with 3, and changes no file. One whose summary can't be printed exits with 3 too, though its files are written.
 - A new archival.txt or uncertain.csv can be read only by its owner. A file that's replaced keeps its permissions.
 - No output replaces an input or is written through a link. Each file is replaced whole, public.txt first. A run that's cut short may leave the others out of date until it's run again.
