@@ -1,6 +1,6 @@
 // Short ways for tests to write records.
 import ./attribution { Spoken, Voice }
-import ./records { Word }
+import ./records { Segment, Word }
 import ./timing { Span, Time }
 
 // Makes a span from two times in tenths of a second.
@@ -21,4 +21,9 @@ pub fn script(text: Str) -> List<Spoken> {
   }
 
   words
+}
+
+// Makes a speakers file that has one record for each name.
+pub fn segments_of(speakers: [Text]) -> List<Segment> {
+  speakers.map(speaker => Segment { span: tenths(0, 1), speaker })
 }

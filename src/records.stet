@@ -158,14 +158,19 @@ pub fn Row.is_blank(self, column: Str) -> Bool { @trimmed(column).is_empty() }
 pub fn Row.read_cell(self, column: Str) -> Text {
   cell = @trimmed(column)
   if cell.is_empty() { fail Invalid { line: @line, message: "{column} is blank" } }
-
-  for char in cell.chars {
-    if Int(char) is 0..=0x1f | 0x7f..=0x9f | 0x2028 | 0x2029 {
-      fail Invalid { line: @line, message: "{column} has a control character" }
-    }
+  if has_control_char(cell) {
+    fail Invalid { line: @line, message: "{column} has a control character" }
   }
 
   cell
+}
+
+pub fn has_control_char(text: Str) -> Bool {
+  for char in text.chars {
+    if Int(char) is 0..=0x1f | 0x7f..=0x9f | 0x2028 | 0x2029 { return true }
+  }
+
+  false
 }
 
 fn Row.read_time(self, column: Str) -> Time {

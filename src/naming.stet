@@ -1,0 +1,73 @@
+// What the three files call each speaker. Every earlier step uses the names in the speakers file.
+import system
+import unicode
+import ./records { Segment }
+
+// Each OLD that --name was given, and its NEW.
+pub type Given = Map<Text, Text>
+
+// Each speaker in the speakers file, and the name that's shown.
+pub type Names { pub readonly shown: Map<Text, Text> }
+
+pub data Refused { message: Text }
+
+// Reads the values of --name.
+pub fn read(arguments: [Text]) -> Given {
+  var given = Given()
+  for argument in arguments {
+    bytes = system.raw_name_bytes(argument)
+    text = bytes.utf8() else fail Refused { message: "--name must be in UTF-8" }
+    (left, some(right)) = text.cut('=') else fail Refused { message: "--name takes OLD=NEW" }
+    speaker = read_side(left, "OLD")
+    name = read_side(right, "NEW")
+    if given.has(speaker) {
+      fail Refused { message: "--name is given twice for {speaker}" }
+    }
+
+    given[speaker] = name
+  }
+
+  given
+}
+
+// A side is read as a name in the speakers file is, where even its ends can't hold a line break.
+fn read_side(text: Str, side: Str) -> Text {
+  name = unicode.trim(text)
+  if name.is_empty() { fail Refused { message: "--name has a blank {side}" } }
+  if records.has_control_char(name) or text.has('\n') or text.has('\r') {
+    fail Refused { message: "--name has a control character in {side}" }
+  }
+
+  unicode.nfc(name)
+}
+
+pub fn Names.new(given: Given, segments: [Segment]) -> Names {
+  speakers = Set.of(segments.map(segment => segment.speaker))
+  for speaker, _ in given {
+    if not speakers.has(speaker) {
+      fail Refused { message: "--name is given for {speaker}, who isn't in the speakers file" }
+    }
+  }
+
+  var shown = Map<Text, Text>(), bearers = Map<Text, Text>()
+  for speaker in speakers {
+    name = given.get(speaker) else speaker
+    if bearers.get(name) is some(other) {
+      fail Refused { message: "--name would show both {other} and {speaker} as {name}" }
+    }
+
+    bearers[name] = speaker
+    shown[speaker] = name
+  }
+
+  Names { shown }
+}
+
+pub fn Names.of(self, speaker: Str) -> Str {
+  @shown.get(speaker) else panic("every speaker is in the speakers file")
+}
+
+// Returns the names of the speakers in a tie, as in "Paul or Thérèse".
+pub fn Names.of_tie(self, speakers: [Text]) -> Text {
+  speakers.map(speaker => @of(speaker)).sorted().join(" or ")
+}
