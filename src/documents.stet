@@ -4,6 +4,7 @@ import time
 import ./access { Block }
 import ./attribution { Spoken, Voice }
 import ./decisions { Decisions }
+import ./naming { Names }
 import ./records { Passage }
 import ./timing
 import ./turns { Turn }
@@ -14,22 +15,22 @@ const paragraph_pause = 3 * timing.second
 // What the list shows in place of a closed word.
 pub const masked_word = "[closed]"
 
-pub fn archival(all_turns: [Turn], closed: [Passage], day: time.Date) -> Text {
+pub fn archival(all_turns: [Turn], closed: [Passage], day: time.Date, names: Names) -> Text {
   var page = "ARCHIVAL TRANSCRIPT, as of {day}\n"
   if not closed.is_empty() {
     page.add("Not for the public. Words in \{braces} are closed.\n")
   }
 
   for passage in closed { page.add("{notice(passage)}\n") }
-  for turn in all_turns { add_turn(edit page, turn, closed) }
+  for turn in all_turns { add_turn(edit page, turn, closed, names) }
   page
 }
 
-pub fn public(blocks: [Block], day: time.Date) -> Text {
+pub fn public(blocks: [Block], day: time.Date, names: Names) -> Text {
   var page = "PUBLIC TRANSCRIPT, as of {day}\n"
   for block in blocks {
     match block {
-      :turn(turn) => add_turn(edit page, turn, [])
+      :turn(turn) => add_turn(edit page, turn, [], names)
       :gap(passage) => page.add("\n{notice(passage)}\n")
     }
   }
@@ -39,15 +40,20 @@ pub fn public(blocks: [Block], day: time.Date) -> Text {
 
 // `by_overlap` has the words before any decision is applied. Closed words are masked here too, so
 // that the archival transcript is the only file to hold them.
-pub fn uncertain_list(by_overlap: [Spoken], decided: Decisions, closed: [Passage]) -> Text {
+pub fn uncertain_list(
+  by_overlap: [Spoken],
+  decided: Decisions,
+  closed: [Passage],
+  names: Names,
+) -> Text {
   var writer = list_writer()
   writer.write_row(["line", "start", "end", "word", "reason", "speakers", "decision"])
   for spoken in by_overlap {
     word = spoken.word
     if spoken.voice is :certain(_) and not decided.has(word.line) { continue }
     (reason, speakers): (Text, Text) = match spoken.voice {
-      :certain(name) => ("overlap", name)
-      :uncertain(names) => (if names.is_empty() { "no speaker" } else { "tie" }, names.join(" or "))
+      :certain(speaker) => ("overlap", names.of(speaker))
+      :uncertain(tied) => (if tied.is_empty() { "no speaker" } else { "tie" }, names.of_tie(tied))
       :unclear => panic("only a decision makes a word unclear")
     }
 
@@ -85,22 +91,22 @@ fn notice(passage: Passage) -> Text {
   "[Passage from {times} closed through {passage.until}]"
 }
 
-fn label(voice: Voice) -> Text {
+fn label(voice: Voice, names: Names) -> Text {
   match voice {
-    :certain(name) => name
-    :uncertain(names) if names.is_empty() => "Uncertain (no speaker)"
-    :uncertain(names) => "Uncertain ({names.join(" or ")})"
+    :certain(speaker) => names.of(speaker)
+    :uncertain(tied) if tied.is_empty() => "Uncertain (no speaker)"
+    :uncertain(tied) => "Uncertain ({names.of_tie(tied)})"
     :unclear => "Uncertain (unclear)"
   }
 }
 
-fn add_turn(edit page: Text, turn: Turn, closed: [Passage]) {
+fn add_turn(edit page: Text, turn: Turn, closed: [Passage], names: Names) {
   for paragraph in paragraphs(turn) {
-    page.add("\n[{timing.clock(paragraph[0].word.span.start)}] {label(turn.voice)}:")
+    page.add("\n[{timing.clock(paragraph[0].word.span.start)}] {label(turn.voice, names)}:")
     for run in paragraph.chunks_by(spoken => spoken.voice) {
       voice = run[0].voice
       text = with_braces(run, closed)
-      page.add(if voice == turn.voice { " {text}" } else { " [{label(voice)}: {text}]" })
+      page.add(if voice == turn.voice { " {text}" } else { " [{label(voice, names)}: {text}]" })
     }
 
     page.add("\n")

@@ -1,4 +1,4 @@
-import ./helpers { script, tenths }
+import ./helpers { script, segments_of, tenths }
 import ./murmurs
 import ./records { Word }
 
@@ -8,6 +8,8 @@ fn rules() -> turns.Rules {
   turns.Rules { brief: 2 * timing.second, murmurs: murmurs.Vocabulary.new([]) }
 }
 
+fn own_names() -> Names { Names.new(naming.Given(), segments_of(["A", "B", "C"])) }
+
 fn story() -> List<Spoken> {
   script("A: We left | B: mm | A: with | ?: Rose | A: at dawn. | B: Why?")
 }
@@ -15,7 +17,7 @@ fn story() -> List<Spoken> {
 fn closed() -> List<Passage> { [Passage { span: tenths(15, 25), until: day, line: 2 }] }
 
 test "the archival transcript marks asides, uncertain words and closed words" {
-  expect archival(turns.assemble(story(), rules()), closed(), day) == """
+  expect archival(turns.assemble(story(), rules()), closed(), day, own_names()) == """
     ARCHIVAL TRANSCRIPT, as of 2030-01-02
     Not for the public. Words in \{braces} are closed.
     [Passage from 00:00:01.500 to 00:00:02.500 closed through 2030-01-02]
@@ -28,7 +30,7 @@ test "the archival transcript marks asides, uncertain words and closed words" {
 }
 
 test "the public transcript marks the gap" {
-  expect public(access.public_blocks(story(), closed(), day, rules()), day) == """
+  expect public(access.public_blocks(story(), closed(), day, rules()), day, own_names()) == """
     PUBLIC TRANSCRIPT, as of 2030-01-02
 
     [00:00:00] A: We left
@@ -48,7 +50,7 @@ test "three seconds of silence start a paragraph" {
   var words = script("A: one two three")
   words[1].word.span = tenths(34, 40)
   words[2].word.span = tenths(70, 75)
-  expect archival(turns.assemble(words, rules()), [], day)
+  expect archival(turns.assemble(words, rules()), [], day, own_names())
     == "ARCHIVAL TRANSCRIPT, as of 2030-01-02\n\n[00:00:00] A: one two\n\n[00:00:07] A: three\n"
 }
 
@@ -62,7 +64,7 @@ test "a silence among bracketed words starts one paragraph, at the speaker's nex
   )
   var words = script("A: one | B: mm | C: oui | A: two three")
   for index, start in starts { words[index + 1].word.span = tenths(start, start + 5) }
-  expect archival(turns.assemble(words, rules()), [], day)
+  expect archival(turns.assemble(words, rules()), [], day, own_names())
     == "ARCHIVAL TRANSCRIPT, as of 2030-01-02\n\n[00:00:00] A: one [B: mm] [C: oui]{rest} three\n"
 }
 
@@ -72,7 +74,7 @@ test "the list has each uncertain word, but no closed word and no formula" {
     voice: :uncertain([]),
   }
 
-  expect uncertain_list(story() + [stray], Decisions(), closed()) == """
+  expect uncertain_list(story() + [stray], Decisions(), closed(), own_names()) == """
     \u{feff}line,start,end,word,reason,speakers,decision
     "6","00:00:02.000","00:00:02.500","[closed]","tie","A or B",""
     "10","00:00:05.000","00:00:05.100","'=a,b","no speaker","",""
@@ -86,6 +88,6 @@ test "unclear words are an uncertain stretch like any other" {
     ("A: We | B: left | A: at", "A: We\n\n[00:00:00] Uncertain (unclear): left at"),
   )
   words = decisions.apply(script(said), Map.of_pairs([(3, :cannot_tell), (4, :cannot_tell)]))
-  expect archival(turns.assemble(words, rules()), [], day)
+  expect archival(turns.assemble(words, rules()), [], day, own_names())
     == "ARCHIVAL TRANSCRIPT, as of 2030-01-02\n\n[00:00:00] {shown}\n"
 }

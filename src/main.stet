@@ -10,6 +10,7 @@ import ./attribution
 import ./decisions { Decisions }
 import ./documents
 import ./murmurs
+import ./naming
 import ./records
 import ./turns
 
@@ -21,6 +22,7 @@ data Options {
   closed: cli.File,  // columns start, end and until; just the header if nothing is closed
   out: cli.File,  // the folder for archival.txt, public.txt and uncertain.csv
   decisions: cli.File?,  // a filled-in copy of uncertain.csv: columns line, word and decision
+  name: List<cli.AnyText>,  // show the speakers file's OLD as NEW; it can be repeated
   as_of: time.Date?,  // the day of publication, as YYYY-MM-DD, if it isn't today
   brief: Brief = 2s,  // the longest interruption that can stay inside a turn
   murmur: List<Text>,  // a word to treat as a murmur, beside the English and French ones
@@ -33,6 +35,7 @@ Options is cli.Cli {
   closed as "CLOSED"
   out as "-o --out FOLDER"
   decisions as "--decisions FILE"
+  name as "--name OLD=NEW"
   as_of as "--as-of DATE"
   brief as "--brief TIME"
   murmur as "--murmur WORD"
@@ -179,7 +182,7 @@ fn warn_of_slips(
   }
 }
 
-fn run(options: Options) {
+fn run(options: Options, given: naming.Given) {
   // Nothing is written until all the inputs have been accepted and none is in harm's way.
   claim before save(_, _, _) {
     read_records.calls.size == (if options.decisions is none { 3 } else { 4 })
@@ -211,6 +214,7 @@ fn run(options: Options) {
   words = read_records(options.words, records.read_words)
   segments = read_records(options.speakers, records.read_segments)
   passages = read_records(options.closed, records.read_passages)
+  names = naming.Names.new(given, segments) catch e { fail Failure.refused(e.message) }
   decided = match options.decisions {
     some(file) => read_records(file, text => decisions.read(text, words, segments))
     none => Decisions()
@@ -221,7 +225,7 @@ fn run(options: Options) {
   day = options.as_of else today()
   closed = access.closed_on(passages, day)
   by_overlap = attribution.attribute(words, segments)
-  list = documents.uncertain_list(by_overlap, decided, closed)
+  list = documents.uncertain_list(by_overlap, decided, closed, names)
   spoken = decisions.apply(by_overlap, decided)
   empty = access.empty_on(passages, spoken, day)
   if not options.allow_empty and empty.first() is some(passage) {
@@ -239,8 +243,8 @@ fn run(options: Options) {
   }
 
   save(options, decided, output => match output {
-    :public => documents.public(access.public_blocks(spoken, passages, day, rules), day)
-    :archival => documents.archival(turns.assemble(spoken, rules), closed, day)
+    :public => documents.public(access.public_blocks(spoken, passages, day, rules), day, names)
+    :archival => documents.archival(turns.assemble(spoken, rules), closed, day, names)
     :uncertain => list
   }) catch io.Error(e) {
     fail Failure.write_failed("{e.unquoted()}, so the output may be incomplete or out of date")
@@ -279,7 +283,11 @@ fn mention_old_transcript(folder: cli.File) {
 
 fn main() -> u8 {
   options = cli.read<Options>("turns", reject_repeats: true) catch e { return cli.report(e) }
-  run(options) catch failure {
+  given = naming.read(options.name.map(argument => argument.text())) catch e {
+    return report_error(2, e.message)
+  }
+
+  run(options, given) catch failure {
     return match failure {
       :refused(message) => {
         exit_code = report_error(2, message)

@@ -1,0 +1,107 @@
+// Runs the real main with --name, on a simulated machine.
+import csv
+import server/scenarios { CommandResult, read_file, run_command, write_file }
+import ./main
+
+const both_names = "--name SPEAKER_00=Thérèse --name SPEAKER_01=Paul"
+
+// "Mm-hmm.", on line 4, is a tie.
+fn with_interview(scene: fn()) {
+  scenarios.run(main.main, autostart: false, () => {
+    write_file(
+      "words.csv",
+      "start,end,word\n0,1,We\n1,2,lost\n1.2,1.6,Mm-hmm.\n2,3,the\n3,4,farm.\n4.2,5,When?\n"
+        + "6,7,Later.\n",
+    )
+    write_file(
+      "speakers.csv",
+      "start,end,speaker\n0,4,SPEAKER_00\n1.2,1.6,SPEAKER_01\n4.2,5,SPEAKER_01\n6,7,SPEAKER_00\n",
+    )
+    write_file("closed.csv", "start,end,until\n")
+    scene()
+  })
+}
+
+fn run(options: Str) -> CommandResult {
+  run_command("words.csv speakers.csv closed.csv --out out --as-of 2020-01-01 {options}")
+}
+
+fn output(name: Str) -> Text { read_file("out/{name}") else panic("the file was written") }
+
+fn outputs() -> List<Text> { ["public.txt", "archival.txt", "uncertain.csv"].map(output) }
+
+fn list_rows() -> List<Text> {
+  csv.rows(output("uncertain.csv"), ',')[1..].map(row => row.join(","))
+}
+
+fn summary(counts: Str) -> CommandResult {
+  CommandResult { stdout: "7 words: {counts} as of 2020-01-01\n" }
+}
+
+test "all three files show the new names, and a tie is in their order" with scenarios {
+  with_interview(() => {
+    expect run(both_names) == summary("1 uncertain, 0 closed")
+    body = """
+      TRANSCRIPT, as of 2020-01-01
+
+      [00:00:00] Thérèse: We lost [Uncertain (Paul or Thérèse): Mm-hmm.] the farm.
+
+      [00:00:04] Paul: When?
+
+      [00:00:06] Thérèse: Later.
+
+      """
+    expect output("public.txt") == "PUBLIC {body}" and output("archival.txt") == "ARCHIVAL {body}"
+    expect list_rows() == ["4,00:00:01.200,00:00:01.600,Mm-hmm.,tie,Paul or Thérèse,"]
+  })
+}
+
+test "a word that's spelled like OLD stays, and so does a speaker with no --name" with scenarios {
+  with_interview(() => {
+    write_file("words.csv", "start,end,word\n0,1,-x\n1.2,1.6,-x\n4.2,5,-x\n")
+    write_file("speakers.csv", "start,end,speaker\n0,4,-x\n1,5,Bob\n")
+    expect run("--name -x=Cy").exit_code == 0
+    expect output("public.txt")
+      .ends_with("] Cy: -x\n\n[00:00:01] Uncertain (Bob or Cy): -x\n\n[00:00:04] Bob: -x\n")
+    expect list_rows() == ["3,00:00:01.200,00:00:01.600,'-x,tie,Bob or Cy,"]
+  })
+}
+
+test "a --name that's badly written is a bad command line" with scenarios {
+  with_interview(() => {
+    expect run(both_names).exit_code == 0
+    before = outputs()
+    (options, message) = each(
+      ("--name SPEAKER_00", "--name takes OLD=NEW"),
+      ("--name SPEAKER_00=", "--name has a blank NEW"),
+      ("--name 'SPEAKER_00=A\tB'", "--name has a control character in NEW"),
+      ("--name SPEAKER_00=Thérèse --name SPEAKER_00=Marie", "--name is given twice for SPEAKER_00"),
+    )
+    expect run(options) == CommandResult { exit_code: 2, stderr: "turns: {message}\n" }
+    expect outputs() == before
+  })
+}
+
+test "a --name that doesn't fit the speakers file is refused as an input is" with scenarios {
+  with_interview(() => {
+    shared = "--name would show both SPEAKER_00 and SPEAKER_01 as"
+    (options, message) = each(
+      ("--name SPEAKER_0=Thérèse", "--name is given for SPEAKER_0, who isn't in the speakers file"),
+      ("--name SPEAKER_00=Thérèse --name SPEAKER_01=The\u{301}re\u{300}se", "{shared} Thérèse"),
+      ("--name SPEAKER_00=SPEAKER_01", "{shared} SPEAKER_01"),
+    )
+    expect run(options) == CommandResult { exit_code: 2, stderr: "turns: {message}\n" }
+    expect run(both_names).exit_code == 0
+    before = outputs()
+
+    // A refused run gives no warning, even of a passage that would open.
+    write_file("closed.csv", "start,end,until\n3,4,1999-12-31\n")
+    expect run(options) == CommandResult {
+      exit_code: 2,
+      stderr: "turns: {message}\n"
+        + "turns: out/public.txt is from an earlier run, and may show words that are now closed\n",
+    }
+
+    expect outputs() == before
+  })
+}
