@@ -2,6 +2,7 @@
 import unicode
 import ./attribution { Spoken, Voice }
 import ./documents
+import ./naming { Names }
 import ./records { Invalid, Row, Segment, Word }
 
 pub type Decision = speaker(Text) | cannot_tell
@@ -10,15 +11,19 @@ pub type Decision = speaker(Text) | cannot_tell
 pub type Decisions = Map<Int, Decision>
 
 // The decision cell for "listened, and can't tell".
-pub const cannot_tell_mark = "?"
+const cannot_tell_mark = "?"
+
+// `speakers` says who is meant by each thing that a decision may say, and `cells` says which of
+// those the list gives for each speaker.
+pub type Spellings { speakers: Map<Text, Text>, cells: Map<Text, Text> }
 
 // Reads a decisions file, and refuses it at the first row that doesn't fit the interview.
-pub fn read(text: Str, words: [Word], segments: [Segment]) -> Decisions {
+pub fn read(text: Str, words: [Word], segments: [Segment], names: Names) -> Decisions {
   // A typo can't invent a word or a person.
   claim if succeeds { are_known(result, words, segments) }
 
   positions = Map.of_pairs(List.filled_by(words.size, at => (words[at].line, at)))
-  names = names_by_spelling(segments)
+  spellings = Spellings.new(segments, names)
   var decided = Decisions(), first_rows = Map<Int, Int>()
   records.for_each_row(text, ["line", "word", "decision"], row => {
     invariant are_known(decided, words, segments)
@@ -31,7 +36,7 @@ pub fn read(text: Str, words: [Word], segments: [Segment]) -> Decisions {
       fail Invalid { line: row.line, message: "word isn't what the words file has on that line" }
     }
 
-    decision = read_decision(row, names)
+    decision = read_decision(row, spellings)
     first_row = first_rows.get_or_insert(word.line, row.line)
     if decided.get_or_insert(word.line, decision) != decision {
       fail Invalid { line: row.line, message: "line {first_row} decides this word differently" }
@@ -74,15 +79,48 @@ fn fits(cell: Str, word: Word) -> Bool {
   cell == word.text or cell == documents.masked_word or cell == documents.as_listed(word.text)
 }
 
-fn read_decision(row: Row, names: Map<Text, Text>) -> Decision {
+fn read_decision(row: Row, spellings: Spellings) -> Decision {
   cell = row.read_cell("decision")
   if cell == cannot_tell_mark { return :cannot_tell }
-  name = names.get(unicode.nfc(cell)) else fail Invalid {
+  name = spellings.speakers.get(unicode.nfc(cell)) else fail Invalid {
     line: row.line,
-    message: "decision must be ? or a name in the speakers file",
+    message: "decision must be ? or a name that's in the speakers file or given by --name",
   }
 
   :speaker(name)
+}
+
+// A spelling keeps its first meaning, so a new name never takes a word from its old speaker.
+pub fn Spellings.new(segments: [Segment], names: Names) -> Spellings {
+  var speakers = names_by_spelling(segments), cells = Map<Text, Text>()
+  for speaker, name in names.shown {
+    _ = speakers.get_or_insert(documents.as_listed(name), speaker)
+  }
+
+  for speaker, name in names.shown { _ = speakers.get_or_insert(name, speaker) }
+  for speaker, name in names.shown {
+    // A list must read back as it was meant, so it can't give a name that means something else.
+    var cell = name
+    is_misread = name == cannot_tell_mark or speakers.get(documents.as_listed(name)) != speaker
+    if is_misread and name != speaker {
+      while speakers.has(cell) or speakers.has(documents.as_listed(cell)) {
+        cell.add(" (was {speaker})")
+      }
+
+      speakers[cell] = speaker
+      speakers[documents.as_listed(cell)] = speaker
+    }
+
+    cells[speaker] = cell
+  }
+
+  Spellings { speakers, cells }
+}
+
+// Returns a decision as the list gives it.
+pub fn Spellings.cell_for(self, decision: Decision) -> Str {
+  :speaker(speaker) = decision else return cannot_tell_mark
+  @cells.get(speaker) else panic("every speaker is in the speakers file")
 }
 
 // If two names share a spelling, the list's wins, so that a list always reads back as it was meant.

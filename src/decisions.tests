@@ -1,5 +1,5 @@
 import ./attribution { Voice }
-import ./helpers { script, tenths }
+import ./helpers { script, segments_of }
 
 // Returns the voices of three words, on lines 2 to 4, when the one on `line` is decided.
 fn voices_with(line: Int, decision: Decision) -> List<Voice> {
@@ -18,13 +18,15 @@ test "a ? leaves an uncertain word as it is, and makes a certain one unclear" {
 }
 
 // Reads a decisions file, for three words on lines 2, 4 and 5.
-fn read_file(text: Str) -> Decisions {
+fn read_file(text: Str, renamed: [Text] = []) -> Decisions {
   words = records.read_words("start,end,word\n0,1,We\n\n1,2,\"left,\"\n2,3,-ish\n")
-  names: List<Text> = ["Ann", "Thérèse", "@bob", "@cy", "'@cy", "?"]
-  read(text, words, names.map(speaker => Segment { span: tenths(0, 1), speaker }))
+  segments = segments_of(["Ann", "Thérèse", "@bob", "@cy", "'@cy", "?"])
+  read(text, words, segments, Names.new(naming.read(renamed), segments))
 }
 
-fn read_rows(rows: Str) -> Decisions { read_file("line,word,decision\n{rows}") }
+fn read_rows(rows: Str, renamed: [Text] = []) -> Decisions {
+  read_file("line,word,decision\n{rows}", renamed)
+}
 
 test "the file is read like the other inputs, and its times are ignored" {
   text = each(
@@ -57,6 +59,38 @@ test "a name is compared as in the speakers file, or as the list writes it" {
   expect read_rows("2,We,{cell}") == Map.of_pairs([(2, :speaker(name))])
 }
 
+test "a speaker may be given by either name, and the speakers file's meaning comes first" {
+  (cell, speaker) = each(
+    ("Ann", "Ann"),
+    ("Thérèse", "Thérèse"),
+    ("Thérèse (was Ann)", "Ann"),
+    ("Zoe\u{301}", "Thérèse"),
+    ("'@bob", "@bob"),
+    ("-dee", "?"),
+    ("'-dee", "?"),
+  )
+  expect read_rows("2,We,{cell}", ["Ann=Thérèse", "Thérèse=Zoé", "?=-dee", "@cy='@bob"])
+    == Map.of_pairs([(2, :speaker(speaker))])
+}
+
+test "a ? still means can't tell when it's a speaker's new name" {
+  expect read_rows("2,We,?", ["Ann=?", "?=Dee"]) == Map.of_pairs([(2, :cannot_tell)])
+}
+
+test "the list gives the new name, and adds the old one only if it would be misread" {
+  (speakers, renamed, cells): (List<Text>, List<Text>, List<Text>) = each(
+    (["A", "B"], ["A=Ann"], ["Ann", "B"]),
+    (["A", "B"], ["A=B", "B=A"], ["B (was A)", "A (was B)"]),
+    (["A", "B"], ["A=B", "B=C"], ["B (was A)", "C"]),
+    (["A", "B"], ["A=?"], ["? (was A)", "B"]),
+    (["A", "B"], ["A=B", "B=B (was A)"], ["B (was A) (was A)", "B (was A)"]),
+    (["?", "'@b"], ["?=@b"], ["@b (was ?)", "'@b"]),
+  )
+  segments = segments_of(speakers)
+  spellings = Spellings.new(segments, Names.new(naming.read(renamed), segments))
+  expect speakers.map(speaker => "{spellings.cell_for(:speaker(speaker))}") == cells
+}
+
 test "rows that agree count once" {
   expect read_rows("5,-ish,@bob\n5,-ish,\n5,[closed],'@bob").size == 1
 }
@@ -64,7 +98,7 @@ test "rows that agree count once" {
 test "the first row that doesn't fit is refused, and no cell is quoted" {
   no_word = "line isn't the line of a word"
   other_word = "word isn't what the words file has on that line"
-  no_name = "decision must be ? or a name in the speakers file"
+  no_name = "decision must be ? or a name that's in the speakers file or given by --name"
   (row, message) = each(
     ("1,word,Ann", no_word),
     ("3,[closed],Ann", no_word),

@@ -3,7 +3,7 @@ import csv
 import time
 import ./access { Block }
 import ./attribution { Spoken, Voice }
-import ./decisions { Decisions }
+import ./decisions { Decisions, Spellings }
 import ./naming { Names }
 import ./records { Passage }
 import ./timing
@@ -45,6 +45,7 @@ pub fn uncertain_list(
   decided: Decisions,
   closed: [Passage],
   names: Names,
+  spellings: Spellings,
 ) -> Text {
   var writer = list_writer()
   writer.write_row(["line", "start", "end", "word", "reason", "speakers", "decision"])
@@ -64,11 +65,7 @@ pub fn uncertain_list(
       if access.is_hidden(word.span, closed) { masked_word } else { word.text },
       reason,
       speakers,
-      match decided.get(word.line) {
-        some(:speaker(name)) => name
-        some(:cannot_tell) => decisions.cannot_tell_mark
-        none => ""
-      },
+      if decided.get(word.line) is some(decision) { spellings.cell_for(decision) } else { "" },
     ])
   }
 

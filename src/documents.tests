@@ -74,7 +74,8 @@ test "the list has each uncertain word, but no closed word and no formula" {
     voice: :uncertain([]),
   }
 
-  expect uncertain_list(story() + [stray], Decisions(), closed(), own_names()) == """
+  spellings = Spellings.new(segments_of(["A", "B", "C"]), own_names())
+  expect uncertain_list(story() + [stray], Decisions(), closed(), own_names(), spellings) == """
     \u{feff}line,start,end,word,reason,speakers,decision
     "6","00:00:02.000","00:00:02.500","[closed]","tie","A or B",""
     "10","00:00:05.000","00:00:05.100","'=a,b","no speaker","",""

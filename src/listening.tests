@@ -104,7 +104,10 @@ test "a decision that doesn't fit stops the run, and older output stays" with sc
     before = files_in("out")
     (rows, message) = each(
       ("7,When?,Bob\n3,Mm-hmm.,Bob\n", "line 3: word isn't what the words file has on that line"),
-      ("4,Mm-hmm.,bob\n", "line 2: decision must be ? or a name in the speakers file"),
+      (
+        "4,Mm-hmm.,bob\n",
+        "line 2: decision must be ? or a name that's in the speakers file or given by --name",
+      ),
       ("7,When?,Bob\n4,Mm-hmm.,Bob\n7,When?,?\n", "line 4: line 2 decides this word differently"),
       ("9,[closed],Bob\n", "line 2: line isn't the line of a word"),
     )

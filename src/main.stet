@@ -216,7 +216,7 @@ fn run(options: Options, given: naming.Given) {
   passages = read_records(options.closed, records.read_passages)
   names = naming.Names.new(given, segments) catch e { fail Failure.refused(e.message) }
   decided = match options.decisions {
-    some(file) => read_records(file, text => decisions.read(text, words, segments))
+    some(file) => read_records(file, text => decisions.read(text, words, segments, names))
     none => Decisions()
   }
 
@@ -225,7 +225,8 @@ fn run(options: Options, given: naming.Given) {
   day = options.as_of else today()
   closed = access.closed_on(passages, day)
   by_overlap = attribution.attribute(words, segments)
-  list = documents.uncertain_list(by_overlap, decided, closed, names)
+  spellings = decisions.Spellings.new(segments, names)
+  list = documents.uncertain_list(by_overlap, decided, closed, names, spellings)
   spoken = decisions.apply(by_overlap, decided)
   empty = access.empty_on(passages, spoken, day)
   if not options.allow_empty and empty.first() is some(passage) {

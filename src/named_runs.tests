@@ -105,3 +105,57 @@ test "a --name that doesn't fit the speakers file is refused as an input is" wit
     expect outputs() == before
   })
 }
+
+fn run_with(options: Str, decisions: Str) -> CommandResult {
+  write_file("decisions.csv", decisions)
+  run("{options} --decisions decisions.csv")
+}
+
+test "a decision may give either name, and the list shows the new one" with scenarios {
+  with_interview(() => {
+    write_file("closed.csv", "start,end,until\n3,4,2045-12-31\n")
+    expect run_with(
+      both_names,
+      "line,word,decision\n4,Mm-hmm.,SPEAKER_01\n4,Mm-hmm.,Paul\n6,[closed],Paul\n2,We,?\n",
+    ) == summary("1 uncertain, 2 decided, 1 closed")
+    expect list_rows() == [
+      "2,00:00:00.000,00:00:01.000,We,overlap,Thérèse,?",
+      "4,00:00:01.200,00:00:01.600,Mm-hmm.,tie,Paul or Thérèse,Paul",
+      "6,00:00:03.000,00:00:04.000,[closed],overlap,Thérèse,Paul",
+    ]
+    expect output("public.txt").contains("] Thérèse: lost [Paul: Mm-hmm.] the\n")
+    expect outputs().all(text => not text.contains("SPEAKER"))
+  })
+}
+
+test "a new name may hold an =" with scenarios {
+  with_interview(() => {
+    expect run_with(
+      "--name ' SPEAKER_01 = Paul=P '",
+      "line,word,decision\n4,Mm-hmm.,Paul=P\n8,Later.,SPEAKER_00\n",
+    ) == summary("0 uncertain, 2 decided, 0 closed")
+    expect output("public.txt").contains("] SPEAKER_00: We lost [Paul=P: Mm-hmm.] the farm.\n")
+  })
+}
+
+test "when names are swapped, old decisions keep their person, and the list reads back"
+    with scenarios {
+  with_interview(() => {
+    swap = "--name SPEAKER_00=SPEAKER_01 --name SPEAKER_01=SPEAKER_00"
+    expect run_with(swap, "line,word,decision\n4,Mm-hmm.,SPEAKER_01\n").exit_code == 0
+    expect output("public.txt").contains("] SPEAKER_01: We lost [SPEAKER_00: Mm-hmm.] the farm.\n")
+    expect list_rows()[0].ends_with(",tie,SPEAKER_00 or SPEAKER_01,SPEAKER_00 (was SPEAKER_01)")
+
+    before = outputs()
+    expect run_with(swap, output("uncertain.csv")).exit_code == 0 and outputs() == before
+  })
+}
+
+test "a list of new names is refused if --name is forgotten" with scenarios {
+  with_interview(() => {
+    expect run_with(both_names, "line,word,decision\n4,Mm-hmm.,SPEAKER_01\n").exit_code == 0
+    before = outputs()
+    outcome = run_with("", output("uncertain.csv"))
+    expect outcome.exit_code == 2 and outcome.stderr.contains("--name") and outputs() == before
+  })
+}
