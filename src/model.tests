@@ -39,6 +39,7 @@ data Interview {
   closed: List<(Stretch, Until)>,
   brief: Int,
   listened: List<(Int, Person?)> = [],  // a word's position, and who staff heard say it
+  renamed: List<(Person, Text)> = [],
 }
 
 // A word with all that the spec says of it. `fits` are the speakers who fit it best, and `names`
@@ -80,13 +81,25 @@ fn Interview.text_of(self, index: Int) -> Text {
   "{kind.stem}{kind.stem.last_bytes(1).repeat(index)}{kind.ending}"
 }
 
+fn Interview.has_speaker(self, label: Str) -> Bool {
+  @speaking.any(((_, who)) => who.label == label)
+}
+
+fn Interview.shown(self, label: Str) -> Text {
+  (_, name) = @renamed.first_where(((who, _)) => who.label == label) else return label
+  name
+}
+
 fn Interview.best_fits(self, word: Stretch) -> List<Text> {
   fits = Person.all.map(person => ticks(word).count(tick => {
     @speaking.any(((at, who)) => who == person and at.holds(tick, word))
   }))
 
   if fits.sum() == 0 { return [] }
-  Person.all.filter(person => fits[Int(person)] == fits.max()).map(person => "{person.label}")
+  Person.all
+    .filter(person => fits[Int(person)] == fits.max())
+    .map(person => @shown(person.label))
+    .sorted()
 }
 
 // Returns a word's decision cell. Staff can name only someone who's in the speakers file.
@@ -97,6 +110,13 @@ fn Interview.decision_on(self, index: Int) -> Text {
   } else {
     "?"
   }
+}
+
+// Returns a decision as the list has it. A bare name in the speakers file means that file's
+// speaker.
+fn Interview.listed(self, decision: Str) -> Text {
+  name = @shown(decision)
+  if name != decision and @has_speaker(name) { "{name} (was {decision})" } else { name }
 }
 
 fn names_after(decision: Text, fits: List<Text>) -> List<Text> {
@@ -116,8 +136,8 @@ fn Interview.said(self) -> List<Said> {
       text: @text_of(index),
       line: index + 2,
       fits,
-      decision,
-      names: names_after(decision, fits),
+      decision: @listed(decision),
+      names: names_after(@shown(decision), fits),
       is_closed: passages.any(((at, until)) => {
         until.is_closed and ticks(word.at).any(tick => at.holds(tick, word.at))
       }),
@@ -290,7 +310,8 @@ const command = "words speakers closed -o out --as-of 2020-01-01"
 // Runs the command, and returns what it printed. A drawn passage often holds no words.
 fn Interview.transcribe(self) -> Text {
   option = if @listened.is_empty() { "" } else { " --decisions decisions" }
-  outcome = run_command("{command} --allow-empty --brief {@brief * 500}ms{option}")
+  names = @renamed.map(((who, name)) => " --name {who.label}={name}").join("")
+  outcome = run_command("{command} --allow-empty --brief {@brief * 500}ms{option}{names}")
   expect outcome.exit_code == 0
   outcome.stdout
 }
@@ -463,6 +484,47 @@ fn Interview.after_listening(self, seed: u32) -> Interview {
   Interview { ..self, listened }
 }
 
+// Gives some of the speakers a new name, which may be a word, or another speaker's old name.
+fn Interview.after_naming(self, seed: u32) -> Interview {
+  var rng = random.new(seed)
+  named = Person.all.filter(person => @has_speaker(person.label) and rng.chance(0.8))
+  var free: List<Text> = named.map(person => "{person.label}") + ["Abe", "Zoé", "so"]
+  rng.shuffle(edit free)
+  Interview { ..self, renamed: List.filled_by(named.size, at => (named[at], free[at])) }
+}
+
+// Returns a transcript's lines without their labels.
+fn layout(transcript: Str) -> List<Text> {
+  transcript.lines().map(line => {
+    if not line.starts_with("[00:") { return line }
+    pieces = line["[00:00:00] ".size..].split('[').map(piece => piece.cut(':').1 else piece)
+    "{line.first_bytes("[00:00:00]".size)}{pieces.join("[")}"
+  })
+}
+
+// Compares what a reader sees with and without the names, given the same decisions.
+fn check_naming_changes_only_labels(interview: Interview) {
+  interview.write_files()
+  summary = Interview { ..interview, renamed: [] }.transcribe()
+  before = outputs()
+  expect interview.transcribe() == summary
+  after = outputs()
+
+  for transcript in 0..2 {
+    expect layout(after[transcript]) == layout(before[transcript])
+    (earlier, later) = (read_back(before[transcript]), read_back(after[transcript]))
+    for one in 0..later.size {
+      for other in 0..one {
+        expect (later[one].label == later[other].label)
+          == (earlier[one].label == earlier[other].label)
+      }
+    }
+  }
+
+  write_file("decisions", output("uncertain.csv"))
+  expect interview.transcribe() == summary and outputs() == after
+}
+
 fn in_scene(scene: fn()) { scenarios.run(main.main, autostart: false, scene) }
 
 test "a crowded interview's documents match the model" (crowded: Crowded) with scenarios {
@@ -509,4 +571,20 @@ test "a decision changes only who said its word, and its list can be given back"
   seed: u32,
 ) with scenarios {
   in_scene(() => check_round_of_listening(crowded.interview().after_listening(seed)))
+}
+
+test "with names, a crowded interview's documents match the model" (crowded: Crowded, seed: u32)
+    with scenarios {
+  in_scene(() => check_documents(crowded.interview().after_listening(seed).after_naming(seed)))
+}
+
+test "with names, a long conversation's documents match the model" (seed: u32) with scenarios {
+  set_time_limit(120s)
+  in_scene(() => check_documents(conversation(seed).after_listening(seed).after_naming(seed)))
+}
+
+test "naming changes only the labels, and its list can be given back" (crowded: Crowded, seed: u32)
+    with scenarios {
+  interview = crowded.interview().after_listening(seed).after_naming(seed)
+  in_scene(() => check_naming_changes_only_labels(interview))
 }

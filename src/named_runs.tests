@@ -159,3 +159,57 @@ test "a list of new names is refused if --name is forgotten" with scenarios {
     expect outcome.exit_code == 2 and outcome.stderr.contains("--name") and outputs() == before
   })
 }
+
+// Names that a list or a decision could take for one another, or for "can't tell".
+const lookalikes: List<Text> = [
+  "A", "B", "?", "@a", "'@a", "''@a", "B (was A)", "'@a (was A)", "@a (was A)", "a,@b",
+]
+
+type Lookalike = Int where 0 <= it <= 9
+
+// Returns the label over each paragraph of the public transcript.
+fn labels() -> List<Text> {
+  paragraphs = output("public.txt").lines().filter(line => line.starts_with("[00:"))
+  paragraphs.map(line => line["[00:00:00] ".size..].cut(':').0)
+}
+
+test "however names are confused, each word keeps its person and the list reads back" (
+  pairs: List<(Lookalike, Lookalike)>,
+) with scenarios {
+  var new_names = Map<Text, Text>()
+  for (speaker, name) in pairs {
+    if not new_names.values().has(lookalikes[name]) {
+      new_names[lookalikes[speaker]] = lookalikes[name]
+    }
+  }
+
+  with_interview(() => {
+    // Each speaker has one word, in a paragraph of its own, and a decision gives it that name.
+    var words = "start,end,word\n", speakers = "start,end,speaker\n", rows = "line,word,decision\n"
+    for index, speaker in new_names.keys() {
+      words.add("{index * 10},{index * 10 + 5},word\n")
+      speakers.add("{index * 10},{index * 10 + 5},\"{speaker}\"\n")
+      rows.add("{index + 2},word,\"{speaker}\"\n")
+    }
+
+    write_file("words.csv", words)
+    write_file("speakers.csv", speakers)
+    plain = run_with("", rows)
+    expect plain.exit_code == 0
+    wanted = labels().map(label => new_names.get(label) else label)
+
+    options = new_names.map((speaker, name) => "--name \"{speaker}={name}\"").join(" ")
+    expect run_with(options, rows) == plain and labels() == wanted
+    before = outputs()
+    expect run_with(options, output("uncertain.csv")) == plain and outputs() == before
+
+    // A speaker whose old name is ? can be decided only by the new one.
+    if new_names.keys().find("?") is some(index) {
+      name = new_names.values()[index]
+      by_new_name = rows.replace("\"?\"", "\"{name}\"")
+      expect run_with(options, by_new_name).exit_code == 0
+      decided = outputs()
+      expect run_with(options, output("uncertain.csv")).exit_code == 0 and outputs() == decided
+    }
+  })
+}
