@@ -22,7 +22,7 @@ data Options {
   closed: cli.File,  // columns start, end and until; just the header if nothing is closed
   out: cli.File,  // the folder for archival.txt, public.txt and uncertain.csv
   decisions: cli.File?,  // a filled-in copy of uncertain.csv: columns line, word and decision
-  name: List<cli.AnyText>,  // show the speakers file's OLD as NEW; it can be repeated
+  name: List<cli.AnyText>,  // show the speakers file's OLD as NEW
   as_of: time.Date?,  // the day of publication, as YYYY-MM-DD, if it isn't today
   brief: Brief = 2s,  // the longest interruption that can stay inside a turn
   murmur: List<Text>,  // a word to treat as a murmur, beside the English and French ones

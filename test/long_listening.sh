@@ -30,3 +30,11 @@ transcribe --out out --decisions short.csv 2> err || code=$?
 test "$code" = 2
 grep -q '^turns: out/uncertain.csv, line 1000001: this decision would be lost' err
 tr -d '"' < out/uncertain.csv | cmp - decisions.csv
+
+# The speakers then swap names. The decisions keep their people, and the new list reads back.
+transcribe --out named --decisions decisions.csv --name Ann=Bob --name Bob=Ann
+grep -q '^1,000,000 words: 100,000 uncertain, 900,000 decided, 0 closed' summary
+sed 's/] Ann:/] was Ann:/; s/] Bob:/] Ann:/; s/] was Ann:/] Bob:/' out/public.txt |
+  cmp - named/public.txt
+transcribe --out again --decisions named/uncertain.csv --name Ann=Bob --name Bob=Ann
+diff -r named again
