@@ -19,6 +19,8 @@ pub type Spellings { speakers: Map<Text, Text>, cells: Map<Text, Text> }
 
 // Reads a decisions file, and refuses it at the first row that doesn't fit the interview.
 pub fn read(text: Str, words: [Word], segments: [Segment], names: Names) -> Decisions {
+  proved require names.are_for(segments)
+
   // A typo can't invent a word or a person.
   claim if succeeds { are_known(result, words, segments) }
 
@@ -92,6 +94,14 @@ fn read_decision(row: Row, spellings: Spellings) -> Decision {
 
 // A spelling keeps its first meaning, so a new name never takes a word from its old speaker.
 pub fn Spellings.new(segments: [Segment], names: Names) -> Spellings {
+  proved require names.are_for(segments)
+  claim every _, speaker in result.speakers { naming.is_speaker(speaker, segments) }
+
+  // Whatever a decision could say without --name still means the same person.
+  claim every spelling, speaker in names_by_spelling(segments) {
+    result.speakers.get(spelling) == speaker
+  }
+
   var speakers = names_by_spelling(segments), cells = Map<Text, Text>()
   for speaker, name in names.shown {
     _ = speakers.get_or_insert(documents.as_listed(name), speaker)

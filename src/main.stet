@@ -198,6 +198,9 @@ fn run(options: Options, given: naming.Given) {
       and (options.decisions is none or decisions.read returned _)
   }
 
+  // A mistyped --name never publishes the label that it was meant to replace.
+  claim before save(_, _, _) { naming.Names.new returned _ }
+
   // A run may be cut short once public.txt is out, so its warnings can't wait until the end.
   claim before save(_, _, _) { warn_of_slips returned _ }
 

@@ -8,6 +8,10 @@ pub type Given = Map<Text, Text>
 
 // Each speaker in the speakers file, and the name that's shown.
 pub type Names { pub readonly shown: Map<Text, Text> }
+  // Two different speakers never have the same name.
+  claim every one, name in @shown {
+    every other, other_name in @shown { one == other or name != other_name }
+  }
 
 pub data Refused { message: Text }
 
@@ -42,25 +46,50 @@ fn read_side(text: Str, side: Str) -> Text {
 }
 
 pub fn Names.new(given: Given, segments: [Segment]) -> Names {
-  speakers = Set.of(segments.map(segment => segment.speaker))
+  // It's refused just for an OLD that's unknown, or for a name that two speakers would share.
+  claim succeeds
+    == ((every speaker, _ in given { is_speaker(speaker, segments) }) and every one in segments {
+      every other in segments {
+        one.speaker == other.speaker or wanted(one.speaker, given) != wanted(other.speaker, given)
+      }
+    })
+
+  claim if succeeds {
+    result.are_for(segments) and every segment in segments {
+      result.shown.get(segment.speaker) == wanted(segment.speaker, given)
+    }
+  }
+
+  shown = Map.of(segments, each => (each.speaker, given.get(each.speaker) else each.speaker))
   for speaker, _ in given {
-    if not speakers.has(speaker) {
+    if not shown.has(speaker) {
       fail Refused { message: "--name is given for {speaker}, who isn't in the speakers file" }
     }
   }
 
-  var shown = Map<Text, Text>(), bearers = Map<Text, Text>()
-  for speaker in speakers {
-    name = given.get(speaker) else speaker
+  var bearers = Map<Text, Text>()
+  for speaker, name in shown {
+    invariant every each, bearer in bearers { shown.get(bearer) == each and not _rest.has(bearer) }
+    invariant every done, each in shown { _rest.has(done) or bearers.get(each) == done }
+
     if bearers.get(name) is some(other) {
       fail Refused { message: "--name would show both {other} and {speaker} as {name}" }
     }
 
     bearers[name] = speaker
-    shown[speaker] = name
   }
 
   Names { shown }
+}
+
+spec fn wanted(speaker: Text, given: Given) -> Text { given.get(speaker) else speaker }
+
+pub spec fn is_speaker(name: Text, segments: [Segment]) -> Bool {
+  any segment in segments { segment.speaker == name }
+}
+
+pub spec fn Names.are_for(self, segments: [Segment]) -> Bool {
+  every speaker, _ in @shown { is_speaker(speaker, segments) }
 }
 
 pub fn Names.of(self, speaker: Str) -> Str {
