@@ -116,7 +116,6 @@ fn floor_at_each_word(runs: [Run]) -> List<Voice> {
   // The next story can't begin before `earliest`, which is the last run that wasn't minor, if any.
   var floors = runs.map(run => run.voice), earliest = 0
   for index, run in runs {
-    invariant floors.size == runs.size
     invariant earliest == 0 or (0 < earliest < index and not runs[earliest].is_minor)
     invariant every at in earliest + 1..index { runs[at].is_minor }
     invariant every at in earliest..runs.size { floors[at] == runs[at].voice }
@@ -126,6 +125,8 @@ fn floor_at_each_word(runs: [Run]) -> List<Voice> {
     if run.voice is :certain(_)
         and runs[earliest..index].find_where(each => each.voice == run.voice) is some(offset) {
       first = earliest + offset
+
+      // Only minor runs lie between these two of the speaker's, so they make one story.
       prove is_story_of_runs(runs, first, index)
       for between in first + 1..index { floors[between] = run.voice }
     }
@@ -133,6 +134,7 @@ fn floor_at_each_word(runs: [Run]) -> List<Voice> {
     earliest = index
   }
 
+  // Each run now has its floor, and all that's left is to hand that to its words.
   prove every at in 0..runs.size { has_floor_of_run(floors[at], runs, at) }
   var by_word = List<Voice>()
   for index, run in runs {
