@@ -23,6 +23,7 @@ Build it with `stet build`, and try the example:
 |-|-|
 | `-o`, `--out FOLDER` | Where to write. Give each interview its own folder. |
 | `--decisions FILE` | What staff decided on listening, as a filled-in copy of uncertain.csv. |
+| `--name OLD=NEW` | Show the speakers file's OLD as NEW. It can be repeated. See [Naming the speakers](#naming-the-speakers). |
 | `--as-of 2030-01-31` | The day of publication. It's today by default. |
 | `--brief 1.5s` | The longest interruption that can stay inside a turn. It's 2s by default. |
 | `--murmur WORD` | One more word to treat as a murmur. It can be repeated. |
@@ -60,7 +61,7 @@ Unless staff decide otherwise, a word goes to the speaker who overlaps it most. 
 
        cp tmp/example/uncertain.csv tmp/decisions.csv
 
-2. Listen, and fill in the copy's `decision` column with a name from the speakers file, or `?` for "listened, and can't tell". Leave the rest blank. To correct any other word, add a row with its `line` in the words file and its `word`, which may be `[closed]`. Other columns are ignored, even the times. Save it as UTF-8 CSV.
+2. Listen, and fill in the copy's `decision` column with a name from the speakers file or from `--name`, or `?` for "listened, and can't tell". Leave the rest blank. To correct any other word, add a row with its `line` in the words file and its `word`, which may be `[closed]`. Other columns are ignored, even the times. Save it as UTF-8 CSV.
 
    ```text
    line,start,end,word,reason,speakers,decision
@@ -84,13 +85,32 @@ Unless staff decide otherwise, a word goes to the speaker who overlaps it most. 
 
 4. The new uncertain.csv holds all the work so far. Copy it for the next round, and give `--decisions` on every later run.
 
-A row with a decision stops the run if its `line` isn't a word's, its `word` isn't that word, its name isn't in the speakers file, or an earlier row decides that word differently.
+A row with a decision stops the run if its `line` isn't a word's, its `word` isn't that word, its name isn't a speaker's, or an earlier row decides that word differently.
 
 A run is also refused if the folder's uncertain.csv has a decision for a line that the run has none for, or has a `decision` column and can't be read. That happens if you forget the option or type into the folder's own list, and giving a copy of that list mends it. A decision may be changed freely. To withdraw one, or once the lines of the words file have moved, correct your copy and delete the folder's list.
 
+## Naming the speakers
+If the speakers file has labels such as `SPEAKER_00`, give a `--name` for each, as in `--name SPEAKER_00=Thérèse`. With the example:
+
+    tmp/main example/words.csv example/speakers.csv example/closed.csv --out tmp/named --name "Thérèse=Mme Roy"
+
+```text
+[00:00:12] Mme Roy: Then we moved
+
+[00:00:13] Uncertain (Mme Roy or Paul): north.
+```
+
+All three files show the new name, and a tie is in order of the names that are shown. Nothing else changes. The run is refused if OLD isn't in the speakers file or is given twice, if a side is blank or has a control character, or if two speakers would be shown under one name.
+
+A decision may give either name. The list holds the new one, so give the same `--name` options whenever you give it back.
+
+In a decision, a name from the speakers file always means that file's speaker, and `?` always means "can't tell". So after `--name Ann=Bob --name Bob=Ann`, a decision of `Bob` gives the word to the person who's now shown as Ann. For the one who's now shown as Bob, write `Ann` or `Bob (was Ann)`, which is what the list's `decision` column says.
+
 ## Limits
 - `[closed]` fits any word, even once its passage has opened. So if lines of the words file move, such a row decides whichever word is now on its line, with no warning. So does a row whose line now holds another word that's spelled the same.
-- A speaker whose name is `?` can't be given a word by a decision.
+- A speaker whose name is `?` can't be given a word by a decision, until `--name` gives them another.
+- `--name` is split at its first `=`, so it can't rename a speaker whose name has one.
+- A decision that gives a new name follows that name. If you correct a `--name`, correct your copy of the list too: a name that's gone is refused, but one that has moved to another speaker takes its words along, with no warning.
 - A story's last word that's also a murmur, with the listener's murmur before it, can't be told from a listener's word. In "Then I could / mm / see.", the "mm" ends the turn, and "see." gets a turn of its own or goes in brackets in the listener's.
 - Only punctuation tells an answer from a murmur. The "Yes." after "is that right?" stays in brackets in the interviewer's turn. A murmur gets a turn, and so breaks a story, after a listener's "Really?", a doubtful "Smith(?)", an unlisted tag such as "tsé?", or a "?" that's a record of its own. Every word keeps its speaker either way.
 - "Paul" and "paul" are two speakers, with no warning.
@@ -102,6 +122,7 @@ Proved, for any words, speakers and passages:
 - **Order.** Sorting the words and grouping them into turns keeps each word exactly once, in order of time, with the speaker that it was given. Words that start together keep their order.
 - **Speakers.** Before any decisions, a word is given to a speaker when, and only when, that speaker's records cover some of it, and more than anyone else's do. Time that two of a speaker's records share counts once. Otherwise the word is uncertain, and names everyone who ties for the most, once each, and nobody else.
 - **Decisions.** Making the decisions changes no word's text, times or place in the order, which is all that decides whether it's closed. A word's speaker depends only on the overlap and the decision for its own line: a name gives it to that speaker, `?` makes a certain word unclear, and any other word stays as it was. A decisions file that's accepted decides only lines that hold a word, and names only people in the speakers file. That each row becomes the right decision is only tested.
+- **Names.** Each speaker gets the name that `--name` gave, or else keeps their own, and no two get the same one. Pairs that have been read are refused when, and only when, an OLD isn't in the speakers file or two speakers would share a name, and then no file is changed. Every spelling of a name that a decision could give without `--name` stands for the same person with it. Reading the pairs, and writing the names into the files, are only tested.
 - **Turns.** Any number of brief murmurs and brief uncertain stretches stay inside a speaker's turn when that speaker said anything before them, even just a murmur, and says more than a brief murmur after them, with nothing but such murmurs and stretches between. An answer to a question doesn't count as a murmur. Every other change of speaker starts a turn, and nothing else does but a gap in the public transcript. A turn opens and closes with its own speaker's words.
 - **Closed words.** The public turns hold no word that overlaps a passage still closed on the given day, and hold every other word exactly once.
 - **Gaps.** Each passage that's still closed has exactly one gap among the public turns, in order of time, and there are no other gaps. Every word above a gap ends by the time its passage starts, and no word below it starts before the passage ends.
@@ -110,7 +131,7 @@ Proved, for any words, speakers and passages:
 - **Refusals.** No file is changed until the words, the speakers, the closed passages and any decisions have each been read and accepted, and any warnings have been given. Which rows get a file refused is only tested, and so are the warning about an empty passage and the line about an earlier public.txt.
 - **Earlier decisions.** No file is replaced until the folder's list has been looked for, and the run has a decision for each line that was found decided there. Finding those lines is only tested.
 
-The first six are about the records that were read and the turns that are made of them, before those become text. They don't rule out a crash, such as running out of memory. The proof about turns takes on trust which words are murmurs, and which end a question.
+The first seven are about the records that were read and the turns that are made of them, before those become text. They don't rule out a crash, such as running out of memory. The proof about turns takes on trust which words are murmurs, and which end a question.
 
 Only tested:
 - Reading the files and options, which includes refusing each bad row at its own line and skipping none, and finding today's date.
@@ -118,8 +139,9 @@ Only tested:
 - Handing the right records to each proved step, and writing the results out: labels, brackets, braces, paragraphs, notices, and all of uncertain.csv, including its masking of closed words.
 - Saving: each file is whole after a kill, a power loss or a failing disk, public.txt is replaced first, and two runs at once don't mix their files or lose each other's decisions.
 - That a run's uncertain.csv, given back as the decisions, writes the same three files.
+- That `--name` changes nothing but the names in the files. The steps that attribute words and make turns are never given the new names.
 - That the public transcript is the same as if the closed words had never been said.
 
-src/model.tests compares both transcripts in full, and every cell of the list, with a separate model of the spec. It does so on small, crowded interviews and on long conversations, both generated, with and without decisions. One script runs 200,000 murmurs in a row, and another a million words, which takes about 3 seconds and 420 MB. A third decides a million uncertain words, in a run of about 4 seconds and 800 MB.
+src/model.tests compares both transcripts in full, and every cell of the list, with a separate model of the spec. It does so on small, crowded interviews and on long conversations, both generated, with and without decisions and names. One script runs 200,000 murmurs in a row, and another a million words, which takes about 3 seconds and 420 MB. A third decides a million uncertain words, in a run of about 4 seconds and 800 MB, and then swaps their speakers' names.
 
 Checked at run time: the program can reach only the files that package.stet lists.
