@@ -87,7 +87,7 @@ Unless staff decide otherwise, a word goes to the speaker who overlaps it most. 
 
 A row with a decision stops the run if its `line` isn't a word's, its `word` isn't that word, its name isn't a speaker's, or an earlier row decides that word differently.
 
-A run is also refused if the folder's uncertain.csv has a decision for a line that the run has none for, or has a `decision` column and can't be read. That happens if you forget the option or type into the folder's own list, and giving a copy of that list mends it. A decision may be changed freely. To withdraw one, or once the lines of the words file have moved, correct your copy and delete the folder's list.
+A run is also refused if the folder's uncertain.csv has a decision for a line that the run has none for, or has a `decision` column and can't be read. That happens if you forget the option or type a new decision into the folder's own list, and giving a copy of that list mends it. A decision may be changed freely, but change it in your copy: a change in the folder's own list is overwritten with no warning. To withdraw one, or once the lines of the words file have moved, correct your copy and delete the folder's list.
 
 ## Naming the speakers
 If the speakers file has labels such as `SPEAKER_00`, give a `--name` for each, as in `--name SPEAKER_00=Thérèse`. With the example:
@@ -121,23 +121,23 @@ In a decision, a name from the speakers file always means that file's speaker, a
 Proved, for any words, speakers and passages:
 - **Order.** Sorting the words and grouping them into turns keeps each word exactly once, in order of time, with the speaker that it was given. Words that start together keep their order.
 - **Speakers.** Before any decisions, a word is given to a speaker when, and only when, that speaker's records cover some of it, and more than anyone else's do. Time that two of a speaker's records share counts once. Otherwise the word is uncertain, and names everyone who ties for the most, once each, and nobody else.
-- **Decisions.** Making the decisions changes no word's text, times or place in the order, which is all that decides whether it's closed. A word's speaker depends only on the overlap and the decision for its own line: a name gives it to that speaker, `?` makes a certain word unclear, and any other word stays as it was. A decisions file that's accepted decides only lines that hold a word, and names only people in the speakers file. That each row becomes the right decision is only tested.
-- **Names.** Each speaker gets the name that `--name` gave, or else keeps their own, and no two get the same one. Pairs that have been read are refused when, and only when, an OLD isn't in the speakers file or two speakers would share a name, and then no file is changed. Every spelling of a name that a decision could give without `--name` stands for the same person with it. Reading the pairs, and writing the names into the files, are only tested.
-- **Turns.** Any number of brief murmurs and brief uncertain stretches stay inside a speaker's turn when that speaker said anything before them, even just a murmur, and says more than a brief murmur after them, with nothing but such murmurs and stretches between. An answer to a question doesn't count as a murmur. Every other change of speaker starts a turn, and nothing else does but a gap in the public transcript. A turn opens and closes with its own speaker's words.
+- **Decisions.** A decision changes no word's text, times or place in the order, so it can't open or close a word. A word's speaker depends only on the overlap and the decision for its own line: a name gives it to that speaker, `?` makes a certain word unclear, and any other word stays as it was. A decisions file that's accepted decides only lines that hold a word, and names only people in the speakers file. That each row becomes the right decision is only tested.
+- **Names.** Each speaker gets the name that `--name` gave, or else keeps their own. No two get exactly the same name, though two names may look alike. Well-formed `--name` options are refused when, and only when, an OLD isn't in the speakers file or two speakers would share a name, and then no file is changed. That a decisions file gives each word to the same person with `--name` as without is only tested.
+- **Turns.** Any number of brief murmurs and brief uncertain stretches stay inside a speaker's turn when that speaker said anything before them, even just a murmur, and says more than a brief murmur after them, with nothing but such murmurs and stretches between. A murmur right after a question is an answer, and counts as saying more, unless it's uncertain. Every other change of speaker starts a turn, and nothing else does but a gap in the public transcript. A turn opens and closes with its own speaker's words.
 - **Closed words.** The public turns hold no word that overlaps a passage still closed on the given day, and hold every other word exactly once.
 - **Gaps.** Each passage that's still closed has exactly one gap among the public turns, in order of time, and there are no other gaps. Every word above a gap ends by the time its passage starts, and no word below it starts before the passage ends.
 - **Empty passages.** Without `--allow-empty`, the public turns are never made while a passage that's closed on the given day overlaps no word. That no other passage is refused as empty, and which line is named, is only tested.
 - **Open passages.** The public turns are never made until a warning has been written to standard error for each passage that's open on the given day. What it says, and that there's just one, is only tested.
 - **Refusals.** No file is changed until the words, the speakers, the closed passages and any decisions have each been read and accepted, and any warnings have been given. Which rows get a file refused is only tested, and so are the warning about an empty passage and the line about an earlier public.txt.
-- **Earlier decisions.** No file is replaced until the folder's list has been looked for, and the run has a decision for each line that was found decided there. Finding those lines is only tested.
+- **Earlier decisions.** No file is replaced until the folder's uncertain.csv has been looked for, and the run has a decision for each line that was found decided there. Finding those lines is only tested. If the run and the list decide a line differently, the run wins, with no warning.
 
-The first seven are about the records that were read and the turns that are made of them, before those become text. They don't rule out a crash, such as running out of memory. The proof about turns takes on trust which words are murmurs, and which end a question.
+The rules from Order to Gaps are about the records once they've been read, and the turns before they're written out as text. They don't rule out a crash, such as running out of memory. The proof about turns takes on trust which words are murmurs, and which end a question.
 
 Only tested:
 - Reading the files and options, which includes refusing each bad row at its own line and skipping none, and finding today's date.
 - Recognizing murmurs and questions.
-- Handing the right records to each proved step, and writing the results out: labels, brackets, braces, paragraphs, notices, and all of uncertain.csv, including its masking of closed words.
-- Saving: each file is whole after a kill, a power loss or a failing disk, public.txt is replaced first, and two runs at once don't mix their files or lose each other's decisions.
+- Handing the right records to each proved step, and writing the results out: names, labels, brackets, braces, paragraphs, notices, and all of uncertain.csv, including its masking of closed words.
+- Saving: each file is whole after a kill, a power loss or a failing disk, public.txt is replaced first, and two runs at once don't mix their files or drop a line that the other decided.
 - That a run's uncertain.csv, given back as the decisions, writes the same three files.
 - That `--name` changes nothing but the names in the files. The steps that attribute words and make turns are never given the new names.
 - That the public transcript is the same as if the closed words had never been said.
