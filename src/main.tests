@@ -436,3 +436,31 @@ test "each open passage gets one warning, which says why it's open" (
     expect outcome.exit_code == 0 and outcome.stderr == warnings
   })
 }
+
+// "Well he drank." is said in the first 1.2 seconds.
+const in_seconds = "start,end,word\n0,0.4,Well\n0.4,0.7,he\n0.7,1.2,drank.\n"
+
+// Expects this refusal in a new folder, and in one that has an earlier public transcript.
+fn expect_refusal(options: Str, message: Str) {
+  refused = "{command} --as-of 2020-01-01{options}"
+  expect run_command(refused) == CommandResult { exit_code: 2, stderr: "turns: {message}\n" }
+  expect Output.all.all(each => read_file("out/{each.file}") is none)
+
+  write_file("out/public.txt", "old")
+  expect run_command(refused)
+    == CommandResult { exit_code: 2, stderr: "turns: {message}\n{old_transcript_line()}" }
+  expect output("public.txt") == "old"
+}
+
+test "a passage on the header's line stops the run" with scenarios {
+  with_example(() => {
+    write_file("words", in_seconds)
+    write_file("speakers", "start,end,speaker\n0,1.2,Ann\n")
+    write_file("closed", "start,end,until,note0.4,1.2,2045-12-31,family\n")
+    expect_refusal(
+      "",
+      "closed, line 1: the header holds a date, so a passage may be on its line. Give each "
+        + "passage a line of its own",
+    )
+  })
+}
