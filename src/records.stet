@@ -40,6 +40,11 @@ pub fn read_segments(text: Str) -> List<Segment> {
 }
 
 pub fn read_passages(text: Str) -> List<Passage> {
+  // Every passage has a date, so a header that has none hides no passage.
+  claim if succeeds and text.lines().first_where(line => not line.is_empty()) is some(top) {
+    is_undated(top.bytes)
+  }
+
   read_timed(text, "until").map(row => {
     line = row.line
     until = time.Date.parse(row.value)
@@ -47,6 +52,10 @@ pub fn read_passages(text: Str) -> List<Passage> {
     if row.span.length() == 0 { fail Invalid { line, message: "end must be after start" } }
     Passage { span: row.span, until, line }
   })
+}
+
+spec fn is_undated(line: [u8]) -> Bool {
+  every at in 0..line.size - 9 { time.Date.parse(line[at..at + 10]) is none }
 }
 
 fn read_timed(text: Str, column: Str) -> List<Timed> {

@@ -181,3 +181,33 @@ test "a sheet with one damaged line is refused at that line" (sheet: Sheet, row:
 test "other columns are ignored even if two have one name" {
   expect read_passages("start,end,until,note,Note\n9,11.5,2045-12-31,a,b\n").size == 1
 }
+
+// What may stand where a line should end. Some editors show the last four as a new line.
+const line_ends: List<Text> = ["\n", "\r\n", "", " ", "\r", "\u{c}", "\u{85}", "\u{2028}"]
+
+// Other columns, with digits that may run into a passage's.
+const other_headings: List<Text> = ["note", "", "note 2", "2019-06", "2019-06-1", "20190601"]
+
+type LineEnd = Int where 0 <= it <= 7
+type Heading = Int where 0 <= it <= 5
+type Year = Int where 0 <= it <= 9999
+type Month = Int where 1 <= it <= 12
+type DayOfMonth = Int where 1 <= it <= 28
+
+test "whatever ends the header, the passage after it is read or the file is refused there" (
+  sheet: Sheet,
+  others: List<Heading>,
+  line_end: LineEnd,
+  date: (Year, Month, DayOfMonth),
+) {
+  until = time.Date { year: date.0, month: date.1, day: date.2 }
+  header = sheet.line(["start", "end", "until"] + others.map(other => other_headings[other]))
+  row = sheet.line(["1", "2", "{until}"] + others.map(_ => "family"))
+  text = "{"\n".repeat(sheet.empty_lines)}{header}{line_ends[line_end]}{row}\n"
+  line = sheet.empty_lines + 1
+  if line_ends[line_end].ends_with("\n") {
+    expect read_passages(text) == [Passage { span: tenths(10, 20), until, line: line + 1 }]
+  } else {
+    expect read_passages(text) fails Invalid { line, .. }
+  }
+}
