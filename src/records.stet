@@ -20,7 +20,7 @@ pub data Invalid { line: Int, message: Text }
 data Timed { span: Span, value: Text, line: Int }
 
 // How a file's rows are laid out. `names` has each column that's needed, once.
-data Header { separator: csv.Separator, names: List<Text> }
+data Header { separator: csv.Separator, names: List<Text>, line: Int }
 
 // A row that has a cell for each of the header's names.
 pub type Row { header: read Header, cells: List<Text>, pub readonly line: Int }
@@ -45,6 +45,18 @@ pub fn read_passages(text: Str) -> List<Passage> {
     is_undated(top.bytes)
   }
 
+  // A row that's appended to a file with no final newline may pass for more of the header's
+  // columns.
+  lines = text.lines()
+  header = read_header(lines, ["start", "end", "until"])
+  if holds_date(lines[header.line - 1].bytes) {
+    fail Invalid {
+      line: header.line,
+      message: "the header holds a date, so a passage may be on its line. Give each passage a "
+        + "line of its own",
+    }
+  }
+
   read_timed(text, "until").map(row => {
     line = row.line
     until = time.Date.parse(row.value)
@@ -52,6 +64,13 @@ pub fn read_passages(text: Str) -> List<Passage> {
     if row.span.length() == 0 { fail Invalid { line, message: "end must be after start" } }
     Passage { span: row.span, until, line }
   })
+}
+
+// Looks for anything of the form 2045-12-31, even if it's no real day or other digits touch it.
+fn holds_date(line: [u8]) -> Bool {
+  claim result or is_undated(line)
+
+  line.map(byte => if byte.is_digit() { '0' } else { byte }).contains("0000-00-00")
 }
 
 spec fn is_undated(line: [u8]) -> Bool {
@@ -77,11 +96,10 @@ fn read_timed(text: Str, column: Str) -> List<Timed> {
 // between them, which would drop a closed passage, or give closed words the time of an open one.
 pub fn for_each_row(text: Str, needed: [Str], visit: fn(Row) fails Invalid) {
   lines = text.lines()
-  top = lines.find_where(line => not line.is_empty()) else 0
-  header = read_header(lines.get(top) else "", top + 1, needed)
+  header = read_header(lines, needed)
   for index, each in lines {
-    if index <= top or each.is_empty() { continue }
     line = index + 1
+    if line <= header.line or each.is_empty() { continue }
     cells = split_cells(each, header.separator, line)
     if cells.size != header.names.size {
       fail Invalid { line, message: "a row has a different number of cells than the header" }
@@ -116,8 +134,12 @@ fn loose_names(text: Str, key: Str) -> List<Text> {
   text.split_in(any_separator).map(name => name.replace("\"", "").trim())
 }
 
-// The separator is the one by which the header names the columns, whatever the cells hold.
-fn read_header(text: Str, line: Int, needed: [Str]) -> Header {
+// Reads the first line that isn't empty. The separator is the one by which it names the columns,
+// whatever the cells hold.
+fn read_header(lines: [Str], needed: [Str]) -> Header {
+  top = lines.find_where(each => not each.is_empty()) else 0
+  text = lines.get(top) else ""
+  line = top + 1
   found = separators.first_where(separator => {
     names = read_names(text, separator, line) catch _ { return false }
     needed.all(name => names.has(name))
@@ -137,7 +159,7 @@ fn read_header(text: Str, line: Int, needed: [Str]) -> Header {
     }
   }
 
-  Header { separator, names }
+  Header { separator, names, line }
 }
 
 fn read_names(text: Str, separator: csv.Separator, line: Int) -> List<Text> {

@@ -211,3 +211,15 @@ test "whatever ends the header, the passage after it is read or the file is refu
     expect read_passages(text) fails Invalid { line, .. }
   }
 }
+
+test "anything of a date's form gets the header refused, even before a bad row" {
+  heading =
+    each("2045-12-31", "\"asked, 2045-12-31\"", "n12045-12-311", "2045-13-45", "é0000-00-00")
+  expect read_passages("start,end,until,{heading}\n1,2\n") fails Invalid { line: 1, .. }
+}
+
+test "other digits in that header are fine, and so is a date in another file's" {
+  heading = each("note 2", "2045", "2045-12", "045-12-31", "2045-1-31", "2045-12-3", "31/12/2045")
+  expect read_passages("start,end,until,{heading}\n1,2,2045-12-31,asked on 2019-06-01\n").size == 1
+  expect read_words("start,end,word,checked 2019-06-01\n0,1,a,\n").size == 1
+}
