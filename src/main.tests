@@ -464,3 +464,25 @@ test "a passage on the header's line stops the run" with scenarios {
     )
   })
 }
+
+const milliseconds_refusal = "words: more than half of these words each last more than 30 "
+  + "seconds, so the file's times may be in milliseconds. Give them in seconds"
+
+test "words that are timed in milliseconds stop the run" with scenarios {
+  with_example(() => {
+    write_file("words", "start,end,word\n0,400,Well\n400,700,he\n700,1200,drank.\n")
+    write_file("speakers", "start,end,speaker\n0,1200,Ann\n")
+    write_file("closed", "start,end,until\n0.4,1.2,2045-12-31\n{each("", slipped_row)}")
+    expect_refusal(each("", " --allow-empty"), milliseconds_refusal)
+  })
+}
+
+test "half of the words may be long, and a header may have digits" with scenarios {
+  with_example(() => {
+    write_file("words", "start,end,word\n0,31,[song]\n31,62,[song]\n62,92,[silence]\n92,93,Well.\n")
+    write_file("speakers", "start,end,speaker\n0,93,Ann\n")
+    write_file("closed", "start,end,until,note 2\n31,62,2045-12-31,asked on 2019-06-01\n")
+    expect run_command("{command} --as-of 2020-01-01")
+      == CommandResult { stdout: "4 words: 0 uncertain, 1 closed as of 2020-01-01\n" }
+  })
+}
