@@ -12,6 +12,7 @@ import ./documents
 import ./murmurs
 import ./naming
 import ./records
+import ./timing
 import ./turns
 
 // Joins timed words and speakers into an archival transcript, a public transcript and a list of
@@ -212,6 +213,11 @@ fn run(options: Options, given: naming.Given) {
   // Unless it's allowed, nothing is published while a closed passage holds no words.
   claim before access.public_blocks(spoken, passages, day, _) {
     options.allow_empty or access.all_hold_words(passages, spoken, day)
+  }
+
+  // Whatever the options, nothing is published from words that mostly last over half a minute.
+  claim before access.public_blocks(spoken, _, _, _) {
+    2 * spoken.count(each => each.word.span.length() > 30 * timing.second) <= spoken.size
   }
 
   words = read_records(options.words, records.read_words)

@@ -486,3 +486,31 @@ test "half of the words may be long, and a header may have digits" with scenario
       == CommandResult { stdout: "4 words: 0 uncertain, 1 closed as of 2020-01-01\n" }
   })
 }
+
+// Lengths in seconds, with the nearest that a time can come to the limit on each side.
+table Length | seconds: Str   | is_long: Bool {
+  instant    | "0"            | false
+  usual      | "0.4"          | false
+  at_limit   | "30"           | false
+  just_over  | "30.000000001" | true
+  misread    | "400"          | true
+}
+
+test "a words file is refused exactly when most of its words are long" (lengths: List<Length>)
+    with scenarios {
+  with_example(() => {
+    var words = "start,end,word\n"
+    for index, length in lengths {
+      (whole, decimals) = length.seconds.cut('.')
+      end = index * 100 + (whole.to_int() else panic("that's a number"))
+      words.add("{index * 100},{end}.{decimals else "0"},so\n")
+    }
+
+    write_file("words", words)
+    if lengths.count(length => length.is_long) > lengths.count(length => not length.is_long) {
+      expect_refusal(" --allow-empty", milliseconds_refusal)
+    } else {
+      expect run_command("{command} --as-of 2020-01-01 --allow-empty").exit_code == 0
+    }
+  })
+}
