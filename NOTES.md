@@ -43,6 +43,7 @@ And these are the rest:
 - A row is refused if a needed cell is blank or has a control character, if any cell holds a line break, or if it ends before it starts. So is a closed passage with no length. An empty line is ignored, and so is a row with a blank cell for each column. Any other row must have as many cells as the header.
 - A refusal names the line that's at fault. The header alone decides a file's separator, which may also be a bar. It's refused if it names a needed column twice.
 - The closed passages' header is refused for a date's form even if that's no real day, as 2045-13-45 isn't, or if other digits touch it.
+- A words file that may be in milliseconds is refused as soon as its rows are read, and so before any fault in another file, or a passage that holds no words.
 - A decisions row that's passed over must still be a whole row, with as many cells as the header. A refusal names the first row that's at fault in any way.
 - A decision of `?` always means "can't tell", even if a speaker has that name. A name may have the `'` that uncertain.csv puts before what looks like a formula. If that spelling is also another speaker's name, it means the one that uncertain.csv would mean.
 - Each side of a `--name` is read like a cell of the speakers file: spaces and tabs at its ends are dropped, and it's refused if it holds a line break or isn't UTF-8. The same OLD twice is refused even with the same NEW. A speaker may be given the name that they already have, or one that another `--name` frees.

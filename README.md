@@ -43,6 +43,8 @@ Three UTF-8 CSV files, and the decisions if there are any, each with a header. R
 
 A time is `83.25` (seconds), `1:23.25` or `0:01:23.25`. Cells may be separated by commas, tabs or semicolons, and with semicolons a time may be `83,25`.
 
+The words file is refused if more than half of its words each last more than 30 seconds, since its times may be in milliseconds. `--allow-empty` doesn't lift that.
+
 The closed passages file is refused if its header holds anything of the form `2045-12-31`, even inside a column's name. That happens when a passage is appended to a file that has no final newline.
 
 A passage that's closed on the day of publication and overlaps no word stops the run, since its times are probably wrong: a spreadsheet may save `25:30` as `25:30:00`. The message names the first such line. `--allow-empty` allows all of them, so read its warnings.

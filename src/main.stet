@@ -221,6 +221,13 @@ fn run(options: Options, given: naming.Given) {
   }
 
   words = read_records(options.words, records.read_words)
+  if records.may_be_in_milliseconds(words) {
+    fail Failure.refused(
+      "{options.words.text()}: more than half of these words each last more than 30 seconds, so "
+        + "the file's times may be in milliseconds. Give them in seconds"
+    )
+  }
+
   segments = read_records(options.speakers, records.read_segments)
   passages = read_records(options.closed, records.read_passages)
   names = naming.Names.new(given, segments) catch e { fail Failure.refused(e.message) }

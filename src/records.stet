@@ -33,6 +33,11 @@ pub fn read_words(text: Str) -> List<Word> {
   read_timed(text, "word").map(row => Word { span: row.span, text: row.value, line: row.line })
 }
 
+// A song or a silence may be one long word, but most of an interview's words are short.
+pub fn may_be_in_milliseconds(words: [Word]) -> Bool {
+  2 * words.count(word => word.span.length() > 30 * timing.second) > words.size
+}
+
 // An é may be stored as one character or two, and that mustn't make two people of one.
 pub fn read_segments(text: Str) -> List<Segment> {
   read_timed(text, "speaker")
