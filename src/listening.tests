@@ -226,6 +226,43 @@ test "a list that has the column but can't be read stops the run" with scenarios
   })
 }
 
+// Expects a list to stop the run with or without --decisions, and no file to change.
+fn expect_list_is_kept(list: [u8]) {
+  write_file("out/public.txt", "old")
+  write_file("out/uncertain.csv", list)
+  outcome = run_command("{command} --out out")
+  expect outcome.exit_code == 2 and outcome.stderr.starts_with("turns: out/uncertain.csv")
+  expect outcome.stderr.contains("move it out of the folder or delete it")
+  expect run_with("line,word,decision,notes\n4,Mm-hmm.,Ann,sure\n7,When?,Bob,\n") == outcome
+  expect files_in("out")[..2] == ["old", none]
+  expect scenarios.read_file_bytes("out/uncertain.csv") == list
+}
+
+test "what's typed outside the list's own columns stops the run" with scenarios {
+  with_interview(() => {
+    (headings, cells) = each(
+      ("decision;notes", "Bob;sure"),
+      ("décision", "Bob"),
+      ("decision,", ",Bob"),
+      ("decision", ",Bob"),
+    )
+    expect_list_is_kept(
+      "line,start,end,word,reason,speakers,{headings}\n"
+        + "4,00:00:01.200,00:00:01.600,Mm-hmm.,tie,Ann or Bob,{cells}\n"
+    )
+  })
+}
+
+test "a list that a spreadsheet has only saved again is replaced" with scenarios {
+  with_interview(() => {
+    write_file(
+      "out/uncertain.csv",
+      "Word;\"line\"; start ;end;reason;speakers\nMm-hmm.;4;00:01.2;00:01.6;tie;Ann or Bob\n",
+    )
+    expect run_command("{command} --out out") == summary("2 uncertain, 0 closed")
+  })
+}
+
 test "a list that can't be opened isn't taken for one without decisions" with scenarios {
   with_interview(() => {
     expect run_with(filled_list).exit_code == 0
