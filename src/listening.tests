@@ -1,6 +1,7 @@
 // Runs the real main through rounds of listening, on a simulated machine.
 import csv
 import file_details
+import random
 import server/scenarios { CommandResult, check_concurrent, read_file, run_command, write_file }
 import ./main
 
@@ -260,6 +261,87 @@ test "a list that a spreadsheet has only saved again is replaced" with scenarios
       "Word;\"line\"; start ;end;reason;speakers\nMm-hmm.;4;00:01.2;00:01.6;tie;Ann or Bob\n",
     )
     expect run_command("{command} --out out") == summary("2 uncertain, 0 closed")
+  })
+}
+
+const separators: List<Text> = [",", ";", "\t", "|"]
+
+// A list with no decisions in it, as some spreadsheet might save it.
+data Saved { rows: List<List<Text>>, separator: Text }
+
+fn Saved.draw(edit rng: random.Rng) -> Saved {
+  var columns: List<(Text, Text)> = [
+    ("line", "4"),
+    ("start", "00:01.2"),
+    ("end", "00:01.6"),
+    ("word", "Mm-hmm."),
+    ("reason", "tie"),
+    ("speakers", "Ann or Bob"),
+  ]
+  if rng.chance(0.5) { columns.push(("decision", "")) }
+  rng.shuffle(edit columns)
+
+  var header = List<Text>()
+  for (name, _) in columns {
+    cased = if rng.chance(0.3) { name.upper_ascii() } else { name }
+    padded = if rng.chance(0.3) { " {cased} " } else { cased }
+    header.push(if rng.chance(0.3) { quoted(padded) } else { padded })
+  }
+
+  rows = List.filled(1 + rng.below(3), columns.map(((_, cell)) => cell))
+  Saved { rows: [header] + rows, separator: separators[rng.below(separators.size)] }
+}
+
+fn Saved.text(self) -> Text { @rows.map(row => "{row.join(@separator)}\r\n").join("") }
+
+type Typing = new_column | renamed_column | beside_the_sheet | past_one_row | title | footnote
+
+// Types "Bob" somewhere that isn't one of the program's columns.
+fn Saved.type_in(edit self, edit rng: random.Rng, typing: Typing) {
+  row = 1 + rng.below(@rows.size - 1)
+  column = rng.below(@rows[0].size)
+  heading = ["notes", "", "décision", "decisions", "Bob"][rng.below(5)]
+  match typing {
+    :new_column => {
+      // The heading may also repeat one of the program's.
+      @rows[0].insert(column, if rng.chance(0.3) { copy @rows[0][0] } else { heading })
+      for at in 1..@rows.size {
+        @rows[at].insert(column, if at == row { "Bob" } else { "" })
+      }
+    }
+    :renamed_column => {
+      @rows[0][column] = heading
+      @rows[row][column] = "Bob"
+    }
+    :beside_the_sheet => {
+      // A spreadsheet that expects another separator takes each line for one cell.
+      separator = separators[rng.below(separators.size)]
+      last = @rows[0].size - 1
+      @rows[0][last].add("{separator}{heading}")
+      for at in 1..@rows.size {
+        @rows[at][last].add("{separator}{if at == row { "Bob" } else { "" }}")
+      }
+    }
+    :past_one_row => @rows[row].push("Bob")
+    :title => @rows.insert(0, ["Bob"] + List.filled(column, ""))
+    :footnote => @rows.push(["Bob"])
+  }
+}
+
+test "a list is replaced exactly when nothing is typed outside its own columns" (
+  seed: u32,
+  typing: Typing?,
+) with scenarios {
+  with_interview(() => {
+    var rng = random.new(seed)
+    var list = Saved.draw(edit rng)
+    if typing is some(kind) {
+      list.type_in(edit rng, kind)
+      expect_list_is_kept(list.text())
+    } else {
+      write_file("out/uncertain.csv", list.text())
+      expect run_command("{command} --out out") == summary("2 uncertain, 0 closed")
+    }
   })
 }
 

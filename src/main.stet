@@ -77,6 +77,9 @@ fn Output.name_in(self, folder: cli.File) -> Text { "{folder.text().trim_suffix(
 
 // Returns the rows of the folder's own list that have a decision.
 fn read_old_list(folder: cli.File) -> List<decisions.Listed> {
+  // A list is never passed over for how it looks. It's accepted only once it has been read in full.
+  claim if succeeds { io.read never called or decisions.read_listed returned _ }
+
   path: Path = "{folder.path()}/{Output.uncertain.file}"
   bytes = {
     if io.stat(path)?.kind != :file { return [] }
