@@ -14,11 +14,12 @@
 8. No passage opens without a warning. Each one that a run treats as open gets just one, with its file and line, before anything is written.
 9. A decision changes only who said its own word: never another word's speaker, nor any word's text or order, nor whether it's closed.
 10. Giving back a copy of a run's uncertain.csv as the decisions, with all else the same, writes the same three files.
-11. No file is changed while the folder's uncertain.csv has a decision for a `line` that the run has none for, or has a `decision` column and can't be read.
+11. No file is changed while the folder's uncertain.csv has a decision for a `line` that the run has none for. The list is replaced only if it's blank, or it can be read and has exactly the columns that the program writes, with or without `decision`.
 12. Naming speakers by `--name` changes only what they're called: never who said a word, where a turn or paragraph starts, or any word's text, even one that's spelled like OLD.
 13. Two different speakers are never shown under the same name.
 14. A decisions file that's accepted without `--name` gives each word to the same person with it.
 15. A closed passage is never dropped for being on the header's line.
+16. Nothing that's typed in the folder's uncertain.csv, outside the program's own columns, is ever overwritten.
 
 ## Other rules
 The owner has settled these, as built:
@@ -49,7 +50,7 @@ And these are the rest:
 - Each side of a `--name` is read like a cell of the speakers file: spaces and tabs at its ends are dropped, and it's refused if it holds a line break or isn't UTF-8. The same OLD twice is refused even with the same NEW. A speaker may be given the name that they already have, or one that another `--name` frees.
 - If `NEW (was OLD)` is itself someone's name, the list repeats `(was OLD)` until it isn't.
 - A word that's given the speaker that it already had counts as decided. Neighboring unclear words are one uncertain stretch, whoever overlaps them.
-- Only `line` and `decision` are read from the folder's uncertain.csv. It counts as having a `decision` column even if its header is damaged, has rows above it, or isn't UTF-8. A list that can't be opened stops the run too, since it may have one.
+- The folder's uncertain.csv is blank if it holds nothing but white space and a byte-order mark, so a row of commas isn't. Otherwise it's read as an input is, though of its cells only `decision`, and the `line` beside a decision, are looked at. A list that can't be opened stops the run too, and so does one that has a tab inside a row but none inside its header.
 - The folder's uncertain.csv is checked again just before the files are saved. A run that's refused only then, because the list has just changed, has already given its warnings.
 - Warnings come in the order of the closed passages' file. An open passage's says that `--as-of` opens it if it's still closed today, and otherwise that its date has passed. A refused run opens nothing, and gives no warnings.
 - The line about an earlier public.txt also follows a refusal for a bad time zone, but not one for a bad command line. A `--name` gets it only if it doesn't fit the speakers file. If the folder can't be looked into, the line says that instead.

@@ -91,7 +91,9 @@ Unless staff decide otherwise, a word goes to the speaker who overlaps it most. 
 
 A row with a decision stops the run if its `line` isn't a word's, its `word` isn't that word, its name isn't a speaker's, or an earlier row decides that word differently.
 
-A run is also refused if the folder's uncertain.csv has a decision for a line that the run has none for, or has a `decision` column and can't be read. That happens if you forget the option or type a new decision into the folder's own list, and giving a copy of that list mends it. A decision may be changed freely, but change it in your copy: a change in the folder's own list is overwritten with no warning. To withdraw one, or once the lines of the words file have moved, correct your copy and delete the folder's list.
+A run is also refused if the folder's uncertain.csv has a decision for a line that the run has none for. That happens if you forget the option or type a new decision into the folder's own list, and giving a copy of that list mends it. A decision may be changed freely, but change it in your copy: a change in the folder's own list is overwritten with no warning. To withdraw one, or once the lines of the words file have moved, correct your copy and delete the folder's list.
+
+The folder's list is replaced only if it's blank, or it can be read and has exactly the columns that the program writes, with or without `decision`. Their order, case, quoting, padding and separator don't matter. Any other list stops the run, even with `--decisions`, until you move it out of the folder or delete it. So keep notes in your copy, which may have other columns.
 
 ## Naming the speakers
 If the speakers file has labels such as `SPEAKER_00`, give a `--name` for each, as in `--name SPEAKER_00=Thérèse`. With the example:

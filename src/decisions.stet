@@ -60,13 +60,33 @@ spec fn are_known(decided: Decisions, words: [Word], segments: [Segment]) -> Boo
 // A row of an earlier list that has a decision. `row` is its own line, and `line` is its word's.
 pub data Listed { row: Int, line: Int }
 
-pub fn has_column(list: [u8]) -> Bool { records.has_column(list, "line", "decision") }
-
-// Reads which words an earlier list decides. Nothing else matters, since a decision may change.
+// Reads which words an earlier list decides. Refuses one that has anything outside the program's
+// own columns, since replacing it would lose that.
 pub fn read_listed(text: Str) -> List<Listed> {
+  if unicode.trim(text.trim_prefix("\u{feff}")).is_empty() { return [] }
+  needed = documents.list_columns.filter(name => name != "decision").map(name => name[..])
+  lines = text.lines()
+  header = records.read_header(lines, needed)
+  has_decisions = header.names.has("decision")
+  if header.names.size > (if has_decisions { needed.size + 1 } else { needed.size }) {
+    fail Invalid {
+      line: header.line,
+      message: "the header has a column that the program doesn't write",
+    }
+  }
+
+  // A spreadsheet that splits at tabs takes each line for one cell. A column that's typed beside
+  // that with no heading adds only a tab to the header, which passes for padding.
+  if not lines[header.line - 1].trim().has('\t')
+      and lines.find_where(each => each.trim().has('\t')) is some(index) {
+    fail Invalid { line: index + 1, message: "a tab gives a row more cells than the header" }
+  }
+
   var listed = List<Listed>()
-  records.for_each_row(text, ["line", "decision"], row => {
-    if not row.is_blank("decision") { listed.push(Listed { row: row.line, line: read_line(row) }) }
+  records.for_each_row(text, needed, row => {
+    if has_decisions and not row.is_blank("decision") {
+      listed.push(Listed { row: row.line, line: read_line(row) })
+    }
   })
 
   listed

@@ -12,6 +12,10 @@ import ./turns { Turn }
 // A silence this long starts a new paragraph within a turn.
 const paragraph_pause = 3 * timing.second
 
+pub const list_columns: List<Text> = [
+  "line", "start", "end", "word", "reason", "speakers", "decision",
+]
+
 // What the list shows in place of a closed word.
 pub const masked_word = "[closed]"
 
@@ -48,7 +52,7 @@ pub fn uncertain_list(
   spellings: Spellings,
 ) -> Text {
   var writer = list_writer()
-  writer.write_row(["line", "start", "end", "word", "reason", "speakers", "decision"])
+  writer.write_row(list_columns)
   for spoken in by_overlap {
     word = spoken.word
     if spoken.voice is :certain(_) and not decided.has(word.line) { continue }

@@ -178,49 +178,64 @@ test "whatever is typed into the folder's own list is kept" with scenarios {
   })
 }
 
-test "a list with no decision column stops nothing" with scenarios {
+const own_columns = "line,start,end,word,reason,speakers"
+
+test "a list that's blank, or has no decision column and no others, stops nothing" with scenarios {
   with_interview(() => {
-    header = "line,start,end,word,reason,speakers"
     write_file(
       "out/uncertain.csv",
       each(
-        concat([""]),
-        concat(["\u{feff}{header}\n4,0,1,decision,tie,Ann or Bob\n"]),
-        concat(["{header}\r4,0,1,decision,tie,Ann or Bob\r"]),
-        concat(["{header}\n4,0,1,\"caf", [0xe9], "\n"]),
-        concat(["{header},\"notes, decision\",decisions\n4,0,1,a,tie,Ann or Bob,Bob,Bob\n"]),
+        "",
+        "\u{feff}",
+        "\u{feff} \r\n\t\u{a0}\n",
+        "\u{feff}{own_columns}\n4,0,1,decision,tie,Ann or Bob\n",
+        "{own_columns}\t\n4,0,1,decision,tie,Ann or Bob\t\n",
+        "{own_columns}\n4,0,1,decision,tie,Ann or Bob\n".replace(",", ",\t"),
       ),
     )
     expect run_command("{command} --out out") == summary("2 uncertain, 0 closed")
   })
 }
 
-test "a list that has the column but can't be read stops the run" with scenarios {
+test "a list that can't be read, or has other columns, stops the run" with scenarios {
   with_interview(() => {
     expect run_with(filled_list).exit_code == 0
     not_utf8 = ": save this file as UTF-8"
     runs_on = "a quoted cell runs past the end of the line"
-    no_header = ", line 1: the header must name the columns line and decision"
+    bare_cr = ", line 1: a CR isn't followed by an LF"
+    no_header =
+      ", line 1: the header must name the columns line, start, end, word, reason and speakers"
+    other_column = ", line 1: the header has a column that the program doesn't write"
     (list, fault) = each(
       (concat(["line;Decision\n4;Ren", [0xe9]]), not_utf8),
+      (concat(["{own_columns}\n4,0,1,\"caf", [0xe9], "\n"]), not_utf8),
       (concat([[0xff, 0xfe], filled_list.bytes.flat_map(byte => [byte, 0])]), not_utf8),
-      (concat(["line,word,decision\n4,\"Mm,\n"]), ", line 2: {runs_on}"),
+      (concat(["{own_columns},decision\n4,,,\"Mm,,,\n"]), ", line 2: {runs_on}"),
       (concat(["line,word,\"decision\n4,Mm,Bob\n"]), ", line 1: {runs_on}"),
       (
-        concat(["line,decision\n4\n"]),
+        concat(["{own_columns},decision\n4\n"]),
         ", line 2: a row has a different number of cells than the header",
       ),
-      (concat(["line,decision\nfour,Bob\n"]), ", line 2: line isn't the line of a word"),
-      (concat(["line,decision,decision\n4,,Bob\n"]), ", line 1: two columns are named decision"),
+      (
+        concat(["{own_columns},decision\nfour,,,,,,Bob\n"]),
+        ", line 2: line isn't the line of a word",
+      ),
+      (concat(["{own_columns},decision,decision\n4,,,,,,,Bob\n"]), other_column),
+      (
+        concat(["{own_columns},\"notes, decision\",decisions\n4,0,1,a,tie,Ann or Bob,Bob,Bob\n"]),
+        other_column,
+      ),
       (concat(["word,decision\nWe,Bob\n"]), no_header),
+      (concat(["line,word,decision\n4,Mm-hmm.,Bob\n"]), no_header),
       (concat(["Tape 1,,\n{filled_list}"]), no_header),
-      (concat([filled_list.replace("\n", "\r")]), ", line 1: a CR isn't followed by an LF"),
+      (concat([filled_list.replace("\n", "\r")]), bare_cr),
+      (concat(["{own_columns}\r4,0,1,decision,tie,Ann or Bob\r"]), bare_cr),
     )
     write_file("out/uncertain.csv", list)
     before = files_in("out")[..2]
     stopped = refusal(
-      "out/uncertain.csv{fault}. This list may hold decisions, so move it out of the folder and "
-        + "give it by --decisions once it can be read, or delete it"
+      "out/uncertain.csv{fault}. This list may hold decisions or notes, so move it out of the "
+        + "folder or delete it. To keep its decisions, give them by --decisions"
     )
     expect run_command("{command} --out out") == stopped and run_with(filled_list) == stopped
     expect files_in("out")[..2] == before and scenarios.read_file_bytes("out/uncertain.csv") == list
@@ -246,6 +261,8 @@ test "what's typed outside the list's own columns stops the run" with scenarios 
       ("décision", "Bob"),
       ("decision,", ",Bob"),
       ("decision", ",Bob"),
+      ("decision\t", "Bob\tsure"),
+      ("decision\t", "\tsure"),
     )
     expect_list_is_kept(
       "line,start,end,word,reason,speakers,{headings}\n"

@@ -88,7 +88,6 @@ fn read_old_list(folder: cli.File) -> List<decisions.Listed> {
     fail Failure.refused(e.unquoted())
   }
 
-  if not decisions.has_column(bytes) { return [] }
   parse_file(Output.uncertain.name_in(folder), bytes, decisions.read_listed)
 }
 
@@ -101,8 +100,8 @@ fn check_no_decision_is_lost(folder: cli.File, decided: Decisions) {
 
   listed = read_old_list(folder) catch :refused(why) {
     fail Failure.refused(
-      "{why}. This list may hold decisions, so move it out of the folder and give it by "
-        + "--decisions once it can be read, or delete it"
+      "{why}. This list may hold decisions or notes, so move it out of the folder or delete it. "
+        + "To keep its decisions, give them by --decisions"
     )
   }
 

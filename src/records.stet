@@ -20,14 +20,12 @@ pub data Invalid { line: Int, message: Text }
 data Timed { span: Span, value: Text, line: Int }
 
 // How a file's rows are laid out. `names` has each column that's needed, once.
-data Header { separator: csv.Separator, names: List<Text>, line: Int }
+pub type Header { separator: csv.Separator, pub readonly names: List<Text>, pub readonly line: Int }
 
 // A row that has a cell for each of the header's names.
 pub type Row { header: read Header, cells: List<Text>, pub readonly line: Int }
 
 const separators: List<csv.Separator> = [',', ';', '\t', '|']
-const any_separator = ascii_set(",;\t|")
-const line_breaks = ascii_set("\r\n")
 
 pub fn read_words(text: Str) -> List<Word> {
   read_timed(text, "word").map(row => Word { span: row.span, text: row.value, line: row.line })
@@ -114,34 +112,9 @@ pub fn for_each_row(text: Str, needed: [Str], visit: fn(Row) fails Invalid) {
   }
 }
 
-// Says whether a table has a column beside its `key` column, even if the table can't be read.
-pub fn has_column(bytes: [u8], key: Str, column: Str) -> Bool {
-  // What's left is the same in UTF-8, UTF-16 and a spreadsheet's local encoding.
-  text = bytes.filter(byte => 0 < byte < 0x80).utf8_lossy().lower_ascii()
-  for index, line in text.split_in(line_breaks).filter(each => not each.is_empty()) {
-    if not line.contains(column) { continue }
-    names = loose_names(line, key)
-
-    // A title or a sort may have pushed the header down, but a word alone isn't a header.
-    if names.has(column) and (index == 0 or names.has(key)) { return true }
-  }
-
-  false
-}
-
-// Splits a line as a header that names `key` would be, or else at every separator.
-fn loose_names(text: Str, key: Str) -> List<Text> {
-  for separator in separators {
-    names = read_names(text, separator, 0) catch _ { continue }
-    if names.has(key) { return names }
-  }
-
-  text.split_in(any_separator).map(name => name.replace("\"", "").trim())
-}
-
 // Reads the first line that isn't empty. The separator is the one by which it names the columns,
 // whatever the cells hold.
-fn read_header(lines: [Str], needed: [Str]) -> Header {
+pub fn read_header(lines: [Str], needed: [Str]) -> Header {
   top = lines.find_where(each => not each.is_empty()) else 0
   text = lines.get(top) else ""
   line = top + 1
