@@ -228,11 +228,11 @@ test "a murmur is shown as the storyteller's only if her records overlap it most
 }
 
 // Runs the command on these rows, and returns the paragraphs, which both transcripts must have.
-fn transcript_of(words: Str, speakers: Str) -> Text {
+fn transcript_of(words: Str, speakers: Str, options: Str = "") -> Text {
   write_file("words", "start,end,word\n{words}")
   write_file("speakers", "start,end,speaker\n{speakers}")
   write_file("closed", "start,end,until\n")
-  expect run_command("{command} --as-of 2020-01-01") == CommandResult {
+  expect run_command("{command} --as-of 2020-01-01{options}") == CommandResult {
     stdout: "{words.lines().size} words: 0 uncertain, 0 closed as of 2020-01-01\n",
   }
 
@@ -512,5 +512,34 @@ test "a words file is refused exactly when most of its words are long" (lengths:
     } else {
       expect run_command("{command} --as-of 2020-01-01 --allow-empty").exit_code == 0
     }
+  })
+}
+
+// Says each word in a second of its own, with Ann and Bob taking turns, and returns the paragraphs.
+fn dialogue_of(words: [Text], options: Str) -> Text {
+  var said = "", speaking = ""
+  for at, word in words {
+    said.add("{at},{at}.5,\"{word}\"\n")
+    speaking.add("{at},{at}.5,{if at % 2 == 0 { "Ann" } else { "Bob" }}\n")
+  }
+
+  transcript_of(said, speaking, options)
+}
+
+test "an answer gets its turn after a full-width or an Arabic question mark" with scenarios {
+  with_example(() => {
+    words: List<Text> = ["你去過嗎？", "係。", "رفتی؟", "بله.", "Cold, eh？", "Yes.", "Later."]
+    expect dialogue_of(words, " --murmur 係 --murmur بله") == """
+      [00:00:00] Ann: 你去過嗎？
+
+      [00:00:01] Bob: 係。
+
+      [00:00:02] Ann: رفتی؟
+
+      [00:00:03] Bob: بله.
+
+      [00:00:04] Ann: Cold, eh？ [Bob: Yes.] Later.
+
+      """
   })
 }
