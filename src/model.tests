@@ -29,6 +29,9 @@ table Kind | stem: Str | ending: Str | is_murmur: Bool | asks: Bool {
   question | "who"     | "?"         | false           | true
   surprise | "really"  | "?"         | true            | true
   tag      | "eh"      | "?"         | false           | false
+  wide     | "why"     | "？"        | false           | true
+  arabic   | "oh"      | "؟"         | true            | true
+  wide_tag | "hein"    | "？"        | false           | false
 }
 
 data ModelWord { at: Stretch, kind: Kind }

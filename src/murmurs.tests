@@ -20,6 +20,21 @@ test "murmurs may be joined by a dash, an ellipsis or a no-break space" {
   expect Vocabulary.new([]).has(each("Um-hmm.", "Oui-oui", "Oh—yeah", "Yeah...yeah", "Ah\u{a0}bon"))
 }
 
+const question_marks: List<Text> = ["?", "？", "؟"]
+
+test "of all the characters, just the three question marks end a question" {
+  for code in 0..=0x10ffff {
+    char = Char.of(u32(code)) else continue
+    expect asks_for_answer("there{char}") == question_marks.has("{char}")
+  }
+}
+
+test "the last question mark decides, whichever kind each one is" {
+  (first, last) = (each(question_marks), each(question_marks))
+  expect asks_for_answer(each("Eh{first} Where{last}", "there{first}{last} »", "{last}\u{200f}"))
+  expect not asks_for_answer(each("Where{first} Eh{last}", "eh{first}{last}", "a{first}b{last}c"))
+}
+
 test "a question asks for an answer, unless it's a tag" {
   expect asks_for_answer(each("there?", "there?\"", "?", "là ? »"))
   expect not asks_for_answer(each("there.", "eh?", "hein ?", "know?", "t?ka"))
@@ -67,5 +82,5 @@ test "a record is judged by its words, whatever joins them" (
   text = before.map(((token, joint)) => "{token.text}{joint.text}").join("") + last.text
   are_murmurs = last.is_murmur and before.all(((token, _)) => token.is_murmur)
   expect Vocabulary.new([]).has(text) == are_murmurs
-  expect asks_for_answer("{text}?") == not last.is_tag
+  expect asks_for_answer("{text}{each(question_marks)}") == not last.is_tag
 }
