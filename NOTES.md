@@ -39,14 +39,14 @@ And these are the rest:
 - Words that start together keep their order in the file.
 - A speaker's records are added up over a word, and time that two of them share counts once. Names are compared exactly, apart from spaces at their ends and whether an accented letter is stored as one character or two.
 - A murmur is a run of words that are all in src/murmurs.stet's lists or given by `--murmur`, ignoring case, punctuation, repeated letters and how accents are stored. Several may be joined by dashes, commas or dots, as in "um-hmm". Its length is the sum of its words' lengths.
-- A murmur right after a question mark is an answer, and gets a turn. That doesn't apply to an uncertain one, or after "eh?", "hein?", "know?" or "right?".
+- A murmur right after a question mark (`?`, `？` or `؟`) is an answer, and gets a turn. That doesn't apply to an uncertain one, or after "eh?", "hein?", "know?" or "right?", with any of the three marks.
 - Three seconds of silence inside a turn start a new paragraph, with its time and the speaker's name again, at the next word of the turn's own speaker. Bracketed words before that word stay in the paragraph above. Shorter silences aren't added up.
 - A row is refused if a needed cell is blank or has a control character, if any cell holds a line break, or if it ends before it starts. So is a closed passage with no length. An empty line is ignored, and so is a row with a blank cell for each column. Any other row must have as many cells as the header.
 - A refusal names the line that's at fault. The header alone decides a file's separator, which may also be a bar. It's refused if it names a needed column twice.
 - The closed passages' header is refused for a date's form even if that's no real day, as 2045-13-45 isn't, or if other digits touch it.
 - A words file that may be in milliseconds is refused as soon as its rows are read, and so before any fault in another file, or a passage that holds no words.
 - A decisions row that's passed over must still be a whole row, with as many cells as the header. A refusal names the first row that's at fault in any way.
-- A decision of `?` always means "can't tell", even if a speaker has that name. A name may have the `'` that uncertain.csv puts before what looks like a formula. If that spelling is also another speaker's name, it means the one that uncertain.csv would mean.
+- A decision of `?` always means "can't tell", even if a speaker has that name. No other question mark does. A name may have the `'` that uncertain.csv puts before what looks like a formula. If that spelling is also another speaker's name, it means the one that uncertain.csv would mean.
 - Each side of a `--name` is read like a cell of the speakers file: spaces and tabs at its ends are dropped, and it's refused if it holds a line break or isn't UTF-8. The same OLD twice is refused even with the same NEW. A speaker may be given the name that they already have, or one that another `--name` frees.
 - If `NEW (was OLD)` is itself someone's name, the list repeats `(was OLD)` until it isn't.
 - A word that's given the speaker that it already had counts as decided. Neighboring unclear words are one uncertain stretch, whoever overlaps them.

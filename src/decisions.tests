@@ -114,6 +114,8 @@ test "the first row that doesn't fit is refused, and no cell is quoted" {
     ("2,,Ann", "word is blank"),
     ("5,-ish,ann", no_name),
     ("5,-ish,??", no_name),
+    ("5,-ish,？", no_name),
+    ("5,-ish,؟", no_name),
     ("5,-ish,Ann or Thérèse", no_name),
     ("2,We,?", "line 2 decides this word differently"),
     ("2,[closed],Thérèse", "line 2 decides this word differently"),

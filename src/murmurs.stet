@@ -47,7 +47,9 @@ fn key(word: Str) -> Text {
 
 // Says whether a record ends a question. A tag, as in "It was cold, eh?", only invites a murmur.
 pub fn asks_for_answer(text: Str) -> Bool {
-  (question, some(after)) = text.cut_last('?') else return false
+  // The full-width and Arabic question marks do just what ? does.
+  marked = text.replace("\u{ff1f}", "?").replace("\u{61f}", "?")
+  (question, some(after)) = marked.cut_last('?') else return false
   last_word = part_keys(question).last() else ""
   key(after).is_empty() and last_word is not "eh" | "hein" | "know" | "right"
 }
