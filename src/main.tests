@@ -543,3 +543,22 @@ test "an answer gets its turn after a full-width or an Arabic question mark" wit
       """
   })
 }
+
+test "a numeral, or a word with another vowel sign or accent, gets its turn" with scenarios {
+  with_example(() => {
+    word = each("۱۳۵۷.", "½", "１９５０", "ǫ\u{301}h")
+    words: List<Text> = ["We", word, "left", "ਜਾ!", "the", "ਜੀ.", "old", "<laughs>", "farm."]
+    expect dialogue_of(words, " --murmur ਜੀ --murmur ǫh") == """
+      [00:00:00] Ann: We
+
+      [00:00:01] Bob: {word}
+
+      [00:00:02] Ann: left
+
+      [00:00:03] Bob: ਜਾ!
+
+      [00:00:04] Ann: the [Bob: ਜੀ.] old [Bob: <laughs>] farm.
+
+      """
+  })
+}
