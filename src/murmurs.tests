@@ -84,3 +84,44 @@ test "a record is judged by its words, whatever joins them" (
   expect Vocabulary.new([]).has(text) == are_murmurs
   expect asks_for_answer("{text}{each(question_marks)}") == not last.is_tag
 }
+
+test "of all the characters, a murmur may gain only punctuation, a symbol or its last letter" {
+  vocabulary = Vocabulary.new([])
+  for code in 0..=0x10ffff {
+    char = Char.of(u32(code)) else continue
+    is_sign = char.is_space() or unicode.category(char).label[0] is 'P' | 'S'
+    expect vocabulary.has("oh{char}") == (is_sign or char is 'h' | 'H')
+  }
+}
+
+// What a word is spelled with. `other` is the same thing in another case, or stored another way.
+table Piece | text: Str  | other: Str | is_letter: Bool {
+  plain     | "q"        | "Q"        | true
+  dotted    | "i"        | "İ"        | true
+  acute     | "é"        | "E\u{301}" | true
+  hook      | "ǫ"        | "O\u{328}" | true
+  high_hook | "ǫ\u{301}" | "Ó\u{328}" | true
+  ja        | "ਜਾ"       | "ਜਾ"       | false
+  ji        | "ਜੀ"       | "ਜੀ"       | false
+  one       | "1"        | "1"        | false
+  persian   | "۱"        | "۱"        | false
+  half      | "½"        | "½"        | false
+}
+
+fn without_repeated_letters(word: [Piece]) -> List<Piece> {
+  word.chunks_by(piece => piece).flat_map(run => if run[0].is_letter { run[..1] } else { run })
+}
+
+test "a word is a listed murmur exactly when it's spelled the same, repeated letters aside" {
+  // Every word begins with a letter that no English or French murmur has.
+  words: List<List<Piece>> =
+    [[]] + Piece.all.flat_map(first => [[first]] + Piece.all.map(second => [first, second]))
+  sign = each("", "'", "♪", "❤\u{fe0f}", "🤷\u{200d}♂\u{fe0f}")
+  for listed in words {
+    vocabulary = Vocabulary.new(["z{listed.map(piece => piece.text).join("")}"])
+    for said in words {
+      expect vocabulary.has("Z{said.map(piece => "{sign}{piece.other}").join("")}{sign}")
+        == (without_repeated_letters(said) == without_repeated_letters(listed))
+    }
+  }
+}
