@@ -20,6 +20,7 @@
 14. A decisions file that's accepted without `--name` gives each word to the same person with it.
 15. A closed passage is never dropped for being on the header's line.
 16. Nothing that's typed in the folder's uncertain.csv, outside the program's own columns, is ever overwritten.
+17. A word is a murmur only if it differs from a listed one by nothing but case, punctuation, symbols, repeated letters or how accents are stored.
 
 ## Other rules
 The owner has settled these, as built:
@@ -38,7 +39,8 @@ And these are the rest:
 - A word with no length is an instant. It's closed if it's in or on the edge of a closed passage, and it fits every speaker whose record it's in or on the edge of.
 - Words that start together keep their order in the file.
 - A speaker's records are added up over a word, and time that two of them share counts once. Names are compared exactly, apart from spaces at their ends and whether an accented letter is stored as one character or two.
-- A murmur is a run of words that are all in src/murmurs.stet's lists or given by `--murmur`, ignoring case, punctuation, repeated letters and how accents are stored. Several may be joined by dashes, commas or dots, as in "um-hmm". Its length is the sum of its words' lengths.
+- A murmur is a run of words that are all in src/murmurs.stet's lists or given by `--murmur`, as rule 17 compares them. A record of nothing but punctuation and symbols is one too. Several may be joined by dashes, commas or dots, as in "um-hmm". Its length is the sum of its words' lengths.
+- A repeated letter takes its accents along. A repeated numeral, or a repeated syllable with a vowel sign, makes another word. So does an invisible character, unless it follows punctuation or a symbol.
 - A murmur right after a question mark (`?`, `？` or `؟`) is an answer, and gets a turn. That doesn't apply to an uncertain one, or after "eh?", "hein?", "know?" or "right?", with any of the three marks.
 - Three seconds of silence inside a turn start a new paragraph, with its time and the speaker's name again, at the next word of the turn's own speaker. Bracketed words before that word stay in the paragraph above. Shorter silences aren't added up.
 - A row is refused if a needed cell is blank or has a control character, if any cell holds a line break, or if it ends before it starts. So is a closed passage with no length. An empty line is ignored, and so is a row with a blank cell for each column. Any other row must have as many cells as the header.

@@ -58,7 +58,7 @@ Each run replaces these files, so make corrections in the inputs, the decisions 
 - **public.txt** leaves out any word that overlaps a closed passage at all, and marks the gap.
 - **uncertain.csv** is for staff. It lists each word that the overlap leaves uncertain or that has a decision, with its line in the words file, its times, and its `decision`. `reason` (`tie`, `no speaker` or `overlap`) and `speakers` always give the overlap's answer. A closed word is shown as `[closed]`.
 
-Unless staff decide otherwise, a word goes to the speaker who overlaps it most. If there's a tie, or nobody overlaps it, it's marked `Uncertain`. A brief murmur ("mm-hmm", "ouais"), or a brief stretch of uncertain words, stays in `[brackets]` inside a turn if the same speaker goes on to say more than a murmur after it. A "yes" that answers a question gets its own turn. A question ends in `?`, the full-width `？` or the Arabic `؟`. A murmur is attributed like any other word, so one that the storyteller's records overlap most is shown as the storyteller's own.
+Unless staff decide otherwise, a word goes to the speaker who overlaps it most. If there's a tie, or nobody overlaps it, it's marked `Uncertain`. A brief murmur ("mm-hmm", "ouais"), or a brief stretch of uncertain words, stays in `[brackets]` inside a turn if the same speaker goes on to say more than a murmur after it. Case, punctuation, symbols and repeated letters don't stop a word from being a murmur, but numerals, vowel signs and accents of any script are part of it. A "yes" that answers a question gets its own turn. A question ends in `?`, the full-width `？` or the Arabic `؟`. A murmur is attributed like any other word, so one that the storyteller's records overlap most is shown as the storyteller's own.
 
 ## Recording what you hear
 1. Run the command, as above, and copy the list out of its folder.

@@ -32,17 +32,37 @@ fn part_keys(text: Str) -> List<Text> {
   parts.map(part => key(part)).filter(each => not each.is_empty())
 }
 
-// Drops case, punctuation and repeated letters, since "Mm-hmm." and "mhm" are the same sound.
+// Drops case, punctuation, symbols and repeated letters, since "Mm-hmm." and "mhm" are the same
+// sound. Whatever else a word holds is part of it.
 fn key(word: Str) -> Text {
-  var kept = "", previous = ' '
-  for char in unicode.nfc(unicode.lower(word)).chars {
-    if char != previous and (unicode.is_letter(char) or char.is_digit()) {
-      kept.push_char(char)
-      previous = char
-    }
+  // The Turkish İ is the capital of i, but `lower` gives it a second dot.
+  spelling = unicode.nfc(unicode.lower(without_signs(word)).replace("i\u{307}", "i"))
+  var kept = "", previous: Str = ""
+  for grapheme in unicode.graphemes(spelling) {
+    if grapheme != previous or not is_letter(grapheme) { kept.add(grapheme) }
+    previous = grapheme
   }
 
   kept
+}
+
+// Drops spaces, punctuation and symbols, with any invisible characters right after them, such as
+// those inside an emoji or the one that follows the end of a right-to-left sentence.
+fn without_signs(text: Str) -> Text {
+  var kept = "", is_sign = false
+  for char in text.chars {
+    is_sign = char.is_space()
+      or unicode.is_punctuation_or_symbol(char)
+      or (is_sign and unicode.is_default_ignorable(char))
+    if not is_sign { kept.push_char(char) }
+  }
+
+  kept
+}
+
+// A letter may have accents. With a vowel sign it's a syllable, which makes a new word if repeated.
+fn is_letter(grapheme: Str) -> Bool {
+  grapheme.char_list().all(char => unicode.is_letter(char) or char is '\u{300}'..='\u{36f}')
 }
 
 // Says whether a record ends a question. A tag, as in "It was cold, eh?", only invites a murmur.
@@ -51,5 +71,5 @@ pub fn asks_for_answer(text: Str) -> Bool {
   marked = text.replace("\u{ff1f}", "?").replace("\u{61f}", "?")
   (question, some(after)) = marked.cut_last('?') else return false
   last_word = part_keys(question).last() else ""
-  key(after).is_empty() and last_word is not "eh" | "hein" | "know" | "right"
+  without_signs("?{after}").is_empty() and last_word is not "eh" | "hein" | "know" | "right"
 }
