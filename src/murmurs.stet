@@ -51,9 +51,11 @@ fn key(word: Str) -> Text {
 fn without_signs(text: Str) -> Text {
   var kept = "", is_sign = false
   for char in text.chars {
-    is_sign = char.is_space()
-      or unicode.is_punctuation_or_symbol(char)
-      or (is_sign and unicode.is_default_ignorable(char))
+    // Most characters are plain letters, and looking those up is slow.
+    is_sign = char is not 'a'..='z' | 'A'..='Z'
+      and (char.is_space()
+        or unicode.is_punctuation_or_symbol(char)
+        or (is_sign and unicode.is_default_ignorable(char)))
     if not is_sign { kept.push_char(char) }
   }
 
@@ -68,8 +70,9 @@ fn is_letter(grapheme: Str) -> Bool {
 // Says whether a record ends a question. A tag, as in "It was cold, eh?", only invites a murmur.
 pub fn asks_for_answer(text: Str) -> Bool {
   // The full-width and Arabic question marks do just what ? does.
-  marked = text.replace("\u{ff1f}", "?").replace("\u{61f}", "?")
-  (question, some(after)) = marked.cut_last('?') else return false
+  (question, after) =
+    unicode.split_suffix_where(text, char => char is not '?' | '\u{ff1f}' | '\u{61f}')
+  if question.is_empty() { return false }
   last_word = part_keys(question).last() else ""
   without_signs("?{after}").is_empty() and last_word is not "eh" | "hein" | "know" | "right"
 }
