@@ -1,7 +1,7 @@
 # Notes
 
 ## Open questions about the spec
-- What should uncertain.csv's `decision` column show when a NEW name is `?`, or is another speaker's name in the speakers file, as after `--name Ann=Bob --name Bob=Ann`? The ticket asks for NEW, but a decision of `Bob` must still mean the file's Bob, so the list would give the word to someone else when it's given back (rule 10). OLD alone would show two people as Ann (rule 13). For now, just those cells say `Bob (was Ann)`, which a decision may say too.
+- Should an invisible character inside a word, such as a soft hyphen or a direction mark, stop it from being a murmur? Rule 17 doesn't list these among what's ignored, so for now it does, and the word gets a turn. One that follows punctuation or a symbol is ignored with it, since emoji and right-to-left sentences have them.
 
 ## Rules that must always hold
 1. Every word appears exactly once in the archival transcript, in order of time.
@@ -32,6 +32,11 @@ The owner has settled these, as built:
 - Punctuation alone tells an answer from a murmur.
 - "Paul" and "paul" are two speakers, with no warning.
 - A word that has braces of its own is shown as it's given.
+- If a NEW name is `?`, or is another speaker's name in the speakers file, the list's `decision` column says `NEW (was OLD)`, which a decision may say too.
+- A run without `--name` shows the labels again, and names that only look alike are two speakers.
+- A word between a question and its "Yes." can keep that in brackets.
+- A decision's `word` is compared exactly, even in how its accents are stored.
+- README.md's other limits stand, on wrong times, `[closed]` rows, a corrected `--name` and typing over the list's own cells.
 
 And these are the rest:
 - Times are rounded to the nearest nanosecond, and a tie is an exact tie at that precision.

@@ -119,9 +119,13 @@ In a decision, a name from the speakers file always means that file's speaker, a
 - A decision that gives a new name follows that name. If you correct a `--name`, correct your copy of the list too: a name that's gone is refused, but one that has moved to another speaker takes its words along, with no warning.
 - A story's last word that's also a murmur, with the listener's murmur before it, can't be told from a listener's word. In "Then I could / mm / see.", the "mm" ends the turn, and "see." gets a turn of its own or goes in brackets in the listener's.
 - Only punctuation tells an answer from a murmur. The "Yes." after "is that right?" stays in brackets in the interviewer's turn. A murmur gets a turn, and so breaks a story, after a listener's "Really?", a doubtful "Smith(?)", an unlisted tag such as "tsé?", or a "?" that's a record of its own. Every word keeps its speaker either way.
-- "Paul" and "paul" are two speakers, with no warning.
+- No mark but `?`, `？` and `؟` ends a question. A word between a question and its "Yes.", such as an uncertain "um" or a "[laughs]", can keep that "Yes." in brackets.
+- "Paul" and "paul" are two speakers, with no warning. So are names that only look alike, such as "Mme Roy" with a space and with a no-break space.
+- A run without `--name` shows the speakers file's labels again, even in a folder whose transcripts had names.
+- Typing over the cells of the folder's own list is overwritten with no warning, unless it's a decision for a line that the run doesn't decide.
 - A word that has braces of its own is shown as it's given, so an open `{laughs}` looks closed in archival.txt. The public transcript is right either way.
-- Wrong times in a closed passage aren't noticed if it still overlaps some word.
+- Wrong times in a closed passage aren't noticed if it still overlaps some word. Other wrong times may go unnoticed too, such as milliseconds in the speakers file alone.
+- Joined rows may go unnoticed, apart from a passage on the header's line. A row that's joined to the header of another file, for one, may pass for more columns.
 
 ## What's proved and what's tested
 Proved, for any words, speakers and passages:
@@ -132,10 +136,12 @@ Proved, for any words, speakers and passages:
 - **Turns.** Any number of brief murmurs and brief uncertain stretches stay inside a speaker's turn when that speaker said anything before them, even just a murmur, and says more than a brief murmur after them, with nothing but such murmurs and stretches between. A murmur right after a question is an answer, and counts as saying more, unless it's uncertain. Every other change of speaker starts a turn, and nothing else does but a gap in the public transcript. A turn opens and closes with its own speaker's words.
 - **Closed words.** The public turns hold no word that overlaps a passage still closed on the given day, and hold every other word exactly once.
 - **Gaps.** Each passage that's still closed has exactly one gap among the public turns, in order of time, and there are no other gaps. Every word above a gap ends by the time its passage starts, and no word below it starts before the passage ends.
+- **The header's line.** A closed passages file is never accepted if a date that a passage could have is anywhere on its header's line. Which other headers are refused is only tested.
+- **Milliseconds.** The public turns are never made from words of which more than half each last more than 30 seconds, whatever the options. That no other words file is refused for this is only tested.
 - **Empty passages.** Without `--allow-empty`, the public turns are never made while a passage that's closed on the given day overlaps no word. That no other passage is refused as empty, and which line is named, is only tested.
 - **Open passages.** The public turns are never made until a warning has been written to standard error for each passage that's open on the given day. What it says, and that there's just one, is only tested.
 - **Refusals.** No file is changed until the words, the speakers, the closed passages and any decisions have each been read and accepted, and any warnings have been given. Which rows get a file refused is only tested, and so are the warning about an empty passage and the line about an earlier public.txt.
-- **Earlier decisions.** No file is replaced until the folder's uncertain.csv has been looked for, and the run has a decision for each line that was found decided there. Finding those lines is only tested. If the run and the list decide a line differently, the run wins, with no warning.
+- **Earlier decisions.** No file is replaced until the folder's uncertain.csv has been looked for, and the run has a decision for each line that was found decided there. A list that's there is always put through the check of its columns and rows. Which lists that refuses, and finding the decided lines, is only tested. If the run and the list decide a line differently, the run wins, with no warning.
 
 The rules from Order to Gaps are about the records once they've been read, and the turns before they're written out as text. They don't rule out a crash, such as running out of memory. The proof about turns takes on trust which words are murmurs, and which end a question.
 
