@@ -141,7 +141,7 @@ Proved, for any words, speakers and passages:
 - **Empty passages.** Without `--allow-empty`, the public turns are never made while a passage that's closed on the given day overlaps no word. That no other passage is refused as empty, and which line is named, is only tested.
 - **Open passages.** The public turns are never made until a warning has been written to standard error for each passage that's open on the given day. What it says, and that there's just one, is only tested.
 - **Refusals.** No file is changed until the words, the speakers, the closed passages and any decisions have each been read and accepted, and any warnings have been given. Which rows get a file refused is only tested, and so are the warning about an empty passage and the line about an earlier public.txt.
-- **Earlier decisions.** No file is replaced until the folder's uncertain.csv has been looked for, and the run has a decision for each line that was found decided there. A list that's there is always put through the check of its columns and rows. Which lists that refuses, and finding the decided lines, is only tested. If the run and the list decide a line differently, the run wins, with no warning.
+- **Earlier decisions.** No file is replaced until the folder's uncertain.csv has been looked for, and the run has a decision for each line that was found decided there. Once a list has been opened, the check of its columns and rows is never skipped. Finding the list, which lists the check refuses, and finding the decided lines are only tested. If the run and the list decide a line differently, the run wins, with no warning.
 
 The rules from Order to Gaps are about the records once they've been read, and the turns before they're written out as text. They don't rule out a crash, such as running out of memory. The proof about turns takes on trust which words are murmurs, and which end a question.
 

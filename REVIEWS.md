@@ -1,4 +1,5 @@
 # Reviews
+The bugs below have since been mended, and the owner has answered the questions. NOTES.md and README.md say what holds today.
 
 ## 2027-01-07, at 02d9dc6
 **No bug was found.**
