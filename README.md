@@ -55,7 +55,7 @@ Every passage that's open gets a warning, which gives its line and its date. Rea
 Each run replaces these files, so make corrections in the inputs, the decisions or a copy.
 
 - **archival.txt** has every word, with closed ones in `{braces}`. It isn't for the public.
-- **public.txt** leaves out any word that overlaps a closed passage at all, and marks the gap.
+- **public.txt** leaves out any word that overlaps a closed passage at all, and marks the gap with the passage's times and date. It doesn't say who spoke there, or how many words.
 - **uncertain.csv** is for staff. It lists each word that the overlap leaves uncertain or that has a decision, with its line in the words file, its times, and its `decision`. `reason` (`tie`, `no speaker` or `overlap`) and `speakers` always give the overlap's answer. A closed word is shown as `[closed]`.
 
 Unless staff decide otherwise, a word goes to the speaker who overlaps it most. If there's a tie, or nobody overlaps it, it's marked `Uncertain`. A brief murmur ("mm-hmm", "ouais"), or a brief stretch of uncertain words, stays in `[brackets]` inside a turn if the same speaker goes on to say more than a murmur after it. Case, punctuation, symbols and repeated letters don't stop a word from being a murmur, but numerals, vowel signs and accents of any script are part of it. A "yes" that answers a question gets its own turn. A question ends in `?`, the full-width `？` or the Arabic `؟`. A murmur is attributed like any other word, so one that the storyteller's records overlap most is shown as the storyteller's own.
@@ -114,10 +114,12 @@ In a decision, a name from the speakers file always means that file's speaker, a
 
 ## Limits
 - `[closed]` fits any word, even once its passage has opened. So if lines of the words file move, such a row decides whichever word is now on its line, with no warning. So does a row whose line now holds another word that's spelled the same.
+- A decision is refused if a spreadsheet rewrites its `word`, as `007` to `7`, or stores its accents differently. Write `[closed]` as the word to get round that.
 - A speaker whose name is `?` can't be given a word by a decision, until `--name` gives them another.
 - `--name` is split at its first `=`, so it can't rename a speaker whose name has one.
 - A decision that gives a new name follows that name. If you correct a `--name`, correct your copy of the list too: a name that's gone is refused, but one that has moved to another speaker takes its words along, with no warning.
 - A story's last word that's also a murmur, with the listener's murmur before it, can't be told from a listener's word. In "Then I could / mm / see.", the "mm" ends the turn, and "see." gets a turn of its own or goes in brackets in the listener's.
+- An invisible character, such as a soft hyphen or a direction mark, stops a word from being a murmur, unless it follows punctuation or a symbol.
 - Only punctuation tells an answer from a murmur. The "Yes." after "is that right?" stays in brackets in the interviewer's turn. A murmur gets a turn, and so breaks a story, after a listener's "Really?", a doubtful "Smith(?)", an unlisted tag such as "tsé?", or a "?" that's a record of its own. Every word keeps its speaker either way.
 - No mark but `?`, `？` and `؟` ends a question. A word between a question and its "Yes.", such as an uncertain "um" or a "[laughs]", can keep that "Yes." in brackets.
 - "Paul" and "paul" are two speakers, with no warning. So are names that only look alike, such as "Mme Roy" with a space and with a no-break space.
