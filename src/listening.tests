@@ -2,58 +2,25 @@
 import csv
 import file_details
 import random
-import server/scenarios { CommandResult, check_concurrent, read_file, run_command, write_file }
-import ./main
-
-const command = "words.csv speakers.csv closed.csv --as-of 2020-01-01"
-
-// "Mm-hmm.", on line 4, is a tie, and nobody overlaps "When?", on line 7.
-fn with_interview(scene: fn()) {
-  scenarios.run(main.main, autostart: false, () => {
-    write_file(
-      "words.csv",
-      "start,end,word\n0,1,We\n1,2,lost\n1.2,1.6,Mm-hmm.\n2,3,the\n3,4,farm.\n4.2,5,When?\n"
-        + "6,7,Later.\n",
-    )
-    write_file("speakers.csv", "start,end,speaker\n0,4,Ann\n1.2,1.6,Bob\n6,7,Ann\n")
-    write_file("closed.csv", "start,end,until\n")
-    scene()
-  })
+import server/scenarios { CommandResult, check_concurrent, write_file }
+import ./runs {
+  command, farm_story, files_in, nothing_was_written, output, output_names, refusal,
+  refusal_with_reminder, run, run_with, summary, with_interview,
 }
+
+// In the farm story, these make "Mm-hmm.", on line 4, a tie, and nobody overlaps "When?", on
+// line 7.
+const speaking = "0,4,Ann\n1.2,1.6,Bob\n6,7,Ann\n"
 
 // The list, as a spreadsheet saves it once both uncertain words are given to Bob.
 const filled_list = "line,start,end,word,reason,speakers,decision\n"
   + "4,00:01.2,00:01.6,Mm-hmm.,tie,Ann or Bob,Bob\n7,00:04.2,00:05.0,When?,no speaker,,Bob\n"
 
-fn run_with(decisions: Str) -> CommandResult {
-  write_file("decisions.csv", decisions)
-  run_command("{command} --out out --decisions decisions.csv")
-}
-
-fn output(name: Str) -> Text { read_file("out/{name}") else panic("the file was written") }
-
-fn files_in(folder: Str) -> List<Text?> {
-  ["public.txt", "archival.txt", "uncertain.csv"].map(name => read_file("{folder}/{name}"))
-}
-
-fn summary(counts: Str) -> CommandResult {
-  CommandResult { stdout: "7 words: {counts} as of 2020-01-01\n" }
-}
-
-// A refusal in a folder that has a public transcript.
-fn refusal(message: Str) -> CommandResult {
-  CommandResult {
-    exit_code: 2,
-    stderr: "turns: {message}\n"
-      + "turns: out/public.txt is from an earlier run, and may show words that are now closed\n",
-  }
-}
-
 test "decided words make turns by the usual rules, with no mark" with scenarios {
-  with_interview(() => {
-    expect run_command("{command} --out out") == summary("2 uncertain, 0 closed")
-    expect run_with(output("uncertain.csv")) == summary("2 uncertain, 0 decided, 0 closed")
-    expect run_with(filled_list) == summary("0 uncertain, 2 decided, 0 closed")
+  with_interview(farm_story, speaking, () => {
+    expect run() == summary("7 words: 2 uncertain, 0 closed")
+    expect run_with(output("uncertain.csv")) == summary("7 words: 2 uncertain, 0 decided, 0 closed")
+    expect run_with(filled_list) == summary("7 words: 0 uncertain, 2 decided, 0 closed")
     body = """
       TRANSCRIPT, as of 2020-01-01
 
@@ -69,12 +36,12 @@ test "decided words make turns by the usual rules, with no mark" with scenarios 
 }
 
 test "the list holds all the work so far, beside the overlap's answers" with scenarios {
-  with_interview(() => {
-    write_file("closed.csv", "start,end,until\n3,4,2045-12-31\n")
+  with_interview(farm_story, speaking, () => {
+    write_file("closed", "start,end,until\n3,4,2045-12-31\n")
     expect run_with(
       "line;word;decision\n8;Later.;Bob\n2;We;?\n4;Mm-hmm.;\n6;[closed];Bob\n7;When?;?\n"
         + "8;[closed];Bob\n"
-    ) == summary("3 uncertain, 2 decided, 1 closed")
+    ) == summary("7 words: 3 uncertain, 2 decided, 1 closed")
     expect csv.rows(output("uncertain.csv"), ',').map(row => row.join(",")) == [
       "line,start,end,word,reason,speakers,decision",
       "2,00:00:00.000,00:00:01.000,We,overlap,Ann,?",
@@ -91,16 +58,16 @@ test "the list holds all the work so far, beside the overlap's answers" with sce
 }
 
 test "a run's list, given back, writes the same three files" with scenarios {
-  with_interview(() => {
+  with_interview(farm_story, speaking, () => {
     expect run_with(filled_list).exit_code == 0
-    expect run_command("{command} --out again --decisions out/uncertain.csv")
-      == summary("0 uncertain, 2 decided, 0 closed")
+    expect run("--decisions out/uncertain.csv", out: "again")
+      == summary("7 words: 0 uncertain, 2 decided, 0 closed")
     expect files_in("again") == files_in("out")
   })
 }
 
 test "a decision that doesn't fit stops the run, and older output stays" with scenarios {
-  with_interview(() => {
+  with_interview(farm_story, speaking, () => {
     expect run_with(filled_list).exit_code == 0
     before = files_in("out")
     (rows, message) = each(
@@ -112,46 +79,45 @@ test "a decision that doesn't fit stops the run, and older output stays" with sc
       ("7,When?,Bob\n4,Mm-hmm.,Bob\n7,When?,?\n", "line 4: line 2 decides this word differently"),
       ("9,[closed],Bob\n", "line 2: line isn't the line of a word"),
     )
-    expect run_with("line,word,decision\n{rows}") == refusal("decisions.csv, {message}")
+    expect run_with("line,word,decision\n{rows}") == refusal_with_reminder("decisions, {message}")
     expect files_in("out") == before
   })
 }
 
 test "a missing decisions file isn't taken for an empty one" with scenarios {
-  with_interview(() => {
-    expect run_command("{command} --out out --decisions lost.csv")
-      == CommandResult { exit_code: 2, stderr: "turns: lost.csv: no such file or folder\n" }
-    expect files_in("out").all(file => file is none)
+  with_interview(farm_story, speaking, () => {
+    expect run("--decisions lost.csv") == refusal("lost.csv: no such file or folder")
+    expect nothing_was_written()
   })
 }
 
 test "the decisions file is never replaced" with scenarios {
-  with_interview(() => {
-    name = each("public.txt", "archival.txt", "uncertain.csv")
+  with_interview(farm_story, speaking, () => {
+    name = each(output_names)
     write_file("out/public.txt", "old")
     write_file("out/{name}", filled_list)
     before = files_in("out")
-    expect run_command("{command} --out out --decisions out/{name}")
-      == refusal("out/{name} would be replaced by {name}")
+    expect run("--decisions out/{name}")
+      == refusal_with_reminder("out/{name} would be replaced by {name}")
     expect files_in("out") == before
   })
 }
 
 fn lost_refusal(line: Int) -> CommandResult {
-  refusal(
+  refusal_with_reminder(
     "out/uncertain.csv, line {line}: this decision would be lost, so give a copy of this list by "
       + "--decisions, or delete the list"
   )
 }
 
 test "a run that would lose a decision is refused, with or without the option" with scenarios {
-  with_interview(() => {
+  with_interview(farm_story, speaking, () => {
     expect run_with(filled_list).exit_code == 0
     before = files_in("out")
 
     // A refused run gives no warning, even of a passage that would open.
-    write_file("closed.csv", "start,end,until\n3,4,1999-12-31\n")
-    expect run_command("{command} --out out") == lost_refusal(2)
+    write_file("closed", "start,end,until\n3,4,1999-12-31\n")
+    expect run() == lost_refusal(2)
     expect run_with("line,word,decision\n4,Mm-hmm.,Ann\n") == lost_refusal(3)
     expect run_with("line,word,decision\n4,Mm-hmm.,\n7,When?,Bob\n") == lost_refusal(2)
     expect files_in("out") == before
@@ -159,20 +125,20 @@ test "a run that would lose a decision is refused, with or without the option" w
 }
 
 test "a decision may be changed" with scenarios {
-  with_interview(() => {
+  with_interview(farm_story, speaking, () => {
     expect run_with(filled_list).exit_code == 0
     expect run_with("line,word,decision\n4,Mm-hmm.,Ann\n7,When?,?\n")
-      == summary("1 uncertain, 1 decided, 0 closed")
+      == summary("7 words: 1 uncertain, 1 decided, 0 closed")
   })
 }
 
 test "whatever is typed into the folder's own list is kept" with scenarios {
-  with_interview(() => {
-    expect run_command("{command} --out out").exit_code == 0
+  with_interview(farm_story, speaking, () => {
+    expect run().exit_code == 0
     row = each("3,,,lost,,,?", "3,,,moved,,,bob", "99,,,,,,Bob")
     write_file("out/uncertain.csv", "{output("uncertain.csv")}{row}\n")
     before = files_in("out")
-    expect run_command("{command} --out out") == lost_refusal(4)
+    expect run() == lost_refusal(4)
     expect run_with(filled_list) == lost_refusal(4)
     expect files_in("out") == before
   })
@@ -181,7 +147,7 @@ test "whatever is typed into the folder's own list is kept" with scenarios {
 const own_columns = "line,start,end,word,reason,speakers"
 
 test "a list that's blank, or has no decision column and no others, stops nothing" with scenarios {
-  with_interview(() => {
+  with_interview(farm_story, speaking, () => {
     write_file(
       "out/uncertain.csv",
       each(
@@ -193,12 +159,12 @@ test "a list that's blank, or has no decision column and no others, stops nothin
         "{own_columns}\n4,0,1,decision,tie,Ann or Bob\n".replace(",", ",\t"),
       ),
     )
-    expect run_command("{command} --out out") == summary("2 uncertain, 0 closed")
+    expect run() == summary("7 words: 2 uncertain, 0 closed")
   })
 }
 
 test "a list that can't be read, or has other columns, stops the run" with scenarios {
-  with_interview(() => {
+  with_interview(farm_story, speaking, () => {
     expect run_with(filled_list).exit_code == 0
     not_utf8 = ": save this file as UTF-8"
     runs_on = "a quoted cell runs past the end of the line"
@@ -233,11 +199,11 @@ test "a list that can't be read, or has other columns, stops the run" with scena
     )
     write_file("out/uncertain.csv", list)
     before = files_in("out")[..2]
-    stopped = refusal(
+    stopped = refusal_with_reminder(
       "out/uncertain.csv{fault}. This list may hold decisions or notes, so move it out of the "
         + "folder or delete it. To keep its decisions, give them by --decisions"
     )
-    expect run_command("{command} --out out") == stopped and run_with(filled_list) == stopped
+    expect run() == stopped and run_with(filled_list) == stopped
     expect files_in("out")[..2] == before and scenarios.read_file_bytes("out/uncertain.csv") == list
   })
 }
@@ -246,7 +212,7 @@ test "a list that can't be read, or has other columns, stops the run" with scena
 fn expect_list_is_kept(list: [u8]) {
   write_file("out/public.txt", "old")
   write_file("out/uncertain.csv", list)
-  outcome = run_command("{command} --out out")
+  outcome = run()
   expect outcome.exit_code == 2 and outcome.stderr.starts_with("turns: out/uncertain.csv")
   expect outcome.stderr.contains("move it out of the folder or delete it")
   expect run_with("line,word,decision,notes\n4,Mm-hmm.,Ann,sure\n7,When?,Bob,\n") == outcome
@@ -255,7 +221,7 @@ fn expect_list_is_kept(list: [u8]) {
 }
 
 test "what's typed outside the list's own columns stops the run" with scenarios {
-  with_interview(() => {
+  with_interview(farm_story, speaking, () => {
     (headings, cells) = each(
       ("decision;notes", "Bob;sure"),
       ("décision", "Bob"),
@@ -272,12 +238,12 @@ test "what's typed outside the list's own columns stops the run" with scenarios 
 }
 
 test "a list that a spreadsheet has only saved again is replaced" with scenarios {
-  with_interview(() => {
+  with_interview(farm_story, speaking, () => {
     write_file(
       "out/uncertain.csv",
       "Word;\"line\"; start ;end;reason;speakers\nMm-hmm.;4;00:01.2;00:01.6;tie;Ann or Bob\n",
     )
-    expect run_command("{command} --out out") == summary("2 uncertain, 0 closed")
+    expect run() == summary("7 words: 2 uncertain, 0 closed")
   })
 }
 
@@ -349,7 +315,7 @@ test "a list is replaced exactly when nothing is typed outside its own columns" 
   seed: u32,
   typing: Typing?,
 ) with scenarios {
-  with_interview(() => {
+  with_interview(farm_story, speaking, () => {
     var rng = random.new(seed)
     var list = Saved.draw(edit rng)
     if typing is some(kind) {
@@ -357,13 +323,13 @@ test "a list is replaced exactly when nothing is typed outside its own columns" 
       expect_list_is_kept(list.text())
     } else {
       write_file("out/uncertain.csv", list.text())
-      expect run_command("{command} --out out") == summary("2 uncertain, 0 closed")
+      expect run() == summary("7 words: 2 uncertain, 0 closed")
     }
   })
 }
 
 test "a list that can't be opened isn't taken for one without decisions" with scenarios {
-  with_interview(() => {
+  with_interview(farm_story, speaking, () => {
     expect run_with(filled_list).exit_code == 0
     before = files_in("out")
     scenarios.main_host().edit_disk(disk => {
@@ -373,28 +339,29 @@ test "a list that can't be opened isn't taken for one without decisions" with sc
       }
     })
 
-    outcome = run_command("{command} --out out")
+    outcome = run()
     expect outcome.exit_code == 2 and outcome.stderr.contains("This list may hold decisions")
     expect files_in("out") == before
   })
 }
 
 test "a run doesn't lose the decisions of another that's running beside it" with scenarios {
-  with_interview(() => {
-    write_file("decisions.csv", filled_list)
-    check_concurrent("{command} --out out", "{command} --out out --decisions decisions.csv")
+  with_interview(farm_story, speaking, () => {
+    write_file("decisions", filled_list)
+    dated = "{command} --as-of 2020-01-01"
+    check_concurrent(dated, "{dated} --decisions decisions")
   })
 }
 
 test "whatever fails, a run without the decisions never replaces them" with scenarios {
-  with_interview(() => {
+  with_interview(farm_story, speaking, () => {
     expect run_with(filled_list).exit_code == 0
     before = files_in("out")
-    write_file("decisions.csv", "{filled_list}8,,,Later.,,,?\n")
-    expect run_command("{command} --out wanted --decisions decisions.csv").exit_code == 0
+    write_file("decisions", "{filled_list}8,,,Later.,,,?\n")
+    expect run("--decisions decisions", out: "wanted").exit_code == 0
     simulate(() => {
-      _ = run_command("{command} --out out --decisions decisions.csv")
-      expect run_command("{command} --out out").exit_code != 0
+      _ = run("--decisions decisions")
+      expect run().exit_code != 0
     })
 
     scenarios.power_loss()
@@ -434,16 +401,14 @@ fn quoted(cell: Str) -> Text { "\"{cell.replace("\"", "\"\"")}\"" }
 test "a list can be given back however its words and names are spelled" (
   pairs: List<((Awkward, List<Awkward>), (Awkward, List<Awkward>))>,
 ) with scenarios {
-  with_interview(() => {
-    var words = "start,end,word\n", speakers = "start,end,speaker\n", rows = "line,word,decision\n"
-    for index, (word, name) in pairs {
-      words.add("{index},{index + 1},{quoted(spelled(word))}\n")
-      speakers.add("{index / 2},{index},{quoted(spelled(name))}\n")
-      rows.add("{index + 2},{quoted(spelled(word))},{quoted(spelled(name))}\n")
-    }
+  var words = "", speakers = "", rows = "line,word,decision\n"
+  for index, (word, name) in pairs {
+    words.add("{index},{index + 1},{quoted(spelled(word))}\n")
+    speakers.add("{index / 2},{index},{quoted(spelled(name))}\n")
+    rows.add("{index + 2},{quoted(spelled(word))},{quoted(spelled(name))}\n")
+  }
 
-    write_file("words.csv", words)
-    write_file("speakers.csv", speakers)
+  with_interview(words, speakers, () => {
     first = run_with(rows)
     before = files_in("out")
     expect first.exit_code == 0

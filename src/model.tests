@@ -2,7 +2,7 @@
 import csv
 import random
 import server/scenarios { read_file, run_command, write_file }
-import ./main
+import ./runs { nothing_was_written, output, outputs, with_machine, write_interview }
 
 // Times are whole numbers of half seconds, so that ties and shared edges are common.
 data Stretch { start: Int, length: Int }
@@ -261,13 +261,11 @@ fn uncertain_rows(said: [Said]) -> List<List<Text>> {
 }
 
 fn Interview.write_files(self) {
-  var words = "start,end,word\n", speakers = "start,end,speaker\n", closed = "start,end,until\n"
+  var words = "", speakers = "", closed = ""
   for index, word in @words { words.add("{word.at.cells()},{@text_of(index)}\n") }
   for (at, who) in @speaking { speakers.add("{at.cells()},{who.label}\n") }
   for (at, until) in @passages() { closed.add("{at.cells()},{until.date}\n") }
-  write_file("words", words)
-  write_file("speakers", speakers)
-  write_file("closed", closed)
+  write_interview(words, speakers, closed)
   @write_decisions([])
 }
 
@@ -308,6 +306,7 @@ fn read_back(transcript: Str) -> List<Seen> {
   seen
 }
 
+// Unlike the other tests' command, this one gives the folder by -o.
 const command = "words speakers closed -o out --as-of 2020-01-01"
 
 // Runs the command, and returns what it printed. A drawn passage often holds no words.
@@ -318,8 +317,6 @@ fn Interview.transcribe(self) -> Text {
   expect outcome.exit_code == 0
   outcome.stdout
 }
-
-fn output(name: Str) -> Text { read_file("out/{name}") else panic("the file was written") }
 
 fn check_documents(interview: Interview) {
   interview.write_files()
@@ -341,8 +338,6 @@ fn check_documents(interview: Interview) {
       + (if interview.listened.is_empty() { "" } else { "{named} decided, " })
       + "{said.count(word => word.is_closed)} closed as of 2020-01-01\n"
 }
-
-fn outputs() -> List<Text> { ["public.txt", "archival.txt", "uncertain.csv"].map(output) }
 
 // Compares what a reader sees with and without the decisions, and then gives the list back.
 fn check_round_of_listening(interview: Interview) {
@@ -398,9 +393,7 @@ fn check_empty_passage_is_refused(interview: Interview) {
   outcome = run_command(command)
   if interview.empty_lines().first() is some(line) {
     expect outcome.exit_code == 2 and outcome.stderr.starts_with("turns: closed, line {line}: ")
-    expect ["public.txt", "archival.txt", "uncertain.csv"].all(name => {
-      read_file("out/{name}") is none
-    })
+    expect nothing_was_written()
   } else {
     expect outcome.exit_code == 0
   }
@@ -528,66 +521,64 @@ fn check_naming_changes_only_labels(interview: Interview) {
   expect interview.transcribe() == summary and outputs() == after
 }
 
-fn in_scene(scene: fn()) { scenarios.run(main.main, autostart: false, scene) }
-
 test "a crowded interview's documents match the model" (crowded: Crowded) with scenarios {
-  in_scene(() => check_documents(crowded.interview()))
+  with_machine(() => check_documents(crowded.interview()))
 }
 
 test "a long conversation's documents match the model" (seed: u32) with scenarios {
   set_time_limit(120s)
-  in_scene(() => check_documents(conversation(seed)))
+  with_machine(() => check_documents(conversation(seed)))
 }
 
 test "the public transcript is the same as if closed words were never said" (crowded: Crowded)
     with scenarios {
-  in_scene(() => check_closed_words_leave_no_trace(crowded.interview()))
+  with_machine(() => check_closed_words_leave_no_trace(crowded.interview()))
 }
 
 test "closed words leave no trace in a long conversation either" (seed: u32) with scenarios {
   set_time_limit(120s)
-  in_scene(() => check_closed_words_leave_no_trace(conversation(seed)))
+  with_machine(() => check_closed_words_leave_no_trace(conversation(seed)))
 }
 
 test "a run is refused exactly when a closed passage holds no words" (crowded: Crowded)
     with scenarios {
-  in_scene(() => check_empty_passage_is_refused(crowded.interview()))
+  with_machine(() => check_empty_passage_is_refused(crowded.interview()))
 }
 
 test "with decisions, a crowded interview's documents match the model" (crowded: Crowded, seed: u32)
     with scenarios {
-  in_scene(() => check_documents(crowded.interview().after_listening(seed)))
+  with_machine(() => check_documents(crowded.interview().after_listening(seed)))
 }
 
 test "with decisions, a long conversation's documents match the model" (seed: u32) with scenarios {
   set_time_limit(120s)
-  in_scene(() => check_documents(conversation(seed).after_listening(seed)))
+  with_machine(() => check_documents(conversation(seed).after_listening(seed)))
 }
 
 test "decisions on closed words leave no trace either" (crowded: Crowded, seed: u32)
     with scenarios {
-  in_scene(() => check_closed_words_leave_no_trace(crowded.interview().after_listening(seed)))
+  with_machine(() => check_closed_words_leave_no_trace(crowded.interview().after_listening(seed)))
 }
 
 test "a decision changes only who said its word, and its list can be given back" (
   crowded: Crowded,
   seed: u32,
 ) with scenarios {
-  in_scene(() => check_round_of_listening(crowded.interview().after_listening(seed)))
+  with_machine(() => check_round_of_listening(crowded.interview().after_listening(seed)))
 }
 
 test "with names, a crowded interview's documents match the model" (crowded: Crowded, seed: u32)
     with scenarios {
-  in_scene(() => check_documents(crowded.interview().after_listening(seed).after_naming(seed)))
+  with_machine(() => check_documents(crowded.interview().after_listening(seed).after_naming(seed)))
 }
 
 test "with names, a long conversation's documents match the model" (seed: u32) with scenarios {
   set_time_limit(120s)
-  in_scene(() => check_documents(conversation(seed).after_listening(seed).after_naming(seed)))
+  with_machine(() => check_documents(conversation(seed).after_listening(seed).after_naming(seed)))
 }
 
 test "naming changes only the labels, and its list can be given back" (crowded: Crowded, seed: u32)
     with scenarios {
   interview = crowded.interview().after_listening(seed).after_naming(seed)
-  in_scene(() => check_naming_changes_only_labels(interview))
+  with_machine(() => check_naming_changes_only_labels(interview))
 }

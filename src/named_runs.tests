@@ -1,46 +1,23 @@
 // Runs the real main with --name, on a simulated machine.
 import csv
-import server/scenarios { CommandResult, read_file, run_command, write_file }
-import ./main
+import server/scenarios { write_file }
+import ./runs {
+  farm_story, output, outputs, refusal, refusal_with_reminder, run, run_with, summary,
+  with_interview,
+}
 
 const both_names = "--name SPEAKER_00=Thérèse --name SPEAKER_01=Paul"
 
-// "Mm-hmm.", on line 4, is a tie.
-fn with_interview(scene: fn()) {
-  scenarios.run(main.main, autostart: false, () => {
-    write_file(
-      "words.csv",
-      "start,end,word\n0,1,We\n1,2,lost\n1.2,1.6,Mm-hmm.\n2,3,the\n3,4,farm.\n4.2,5,When?\n"
-        + "6,7,Later.\n",
-    )
-    write_file(
-      "speakers.csv",
-      "start,end,speaker\n0,4,SPEAKER_00\n1.2,1.6,SPEAKER_01\n4.2,5,SPEAKER_01\n6,7,SPEAKER_00\n",
-    )
-    write_file("closed.csv", "start,end,until\n")
-    scene()
-  })
-}
-
-fn run(options: Str) -> CommandResult {
-  run_command("words.csv speakers.csv closed.csv --out out --as-of 2020-01-01 {options}")
-}
-
-fn output(name: Str) -> Text { read_file("out/{name}") else panic("the file was written") }
-
-fn outputs() -> List<Text> { ["public.txt", "archival.txt", "uncertain.csv"].map(output) }
+// In the farm story, these make "Mm-hmm.", on line 4, a tie.
+const speaking = "0,4,SPEAKER_00\n1.2,1.6,SPEAKER_01\n4.2,5,SPEAKER_01\n6,7,SPEAKER_00\n"
 
 fn list_rows() -> List<Text> {
   csv.rows(output("uncertain.csv"), ',')[1..].map(row => row.join(","))
 }
 
-fn summary(counts: Str) -> CommandResult {
-  CommandResult { stdout: "7 words: {counts} as of 2020-01-01\n" }
-}
-
 test "all three files show the new names, and a tie is in their order" with scenarios {
-  with_interview(() => {
-    expect run(both_names) == summary("1 uncertain, 0 closed")
+  with_interview(farm_story, speaking, () => {
+    expect run(both_names) == summary("7 words: 1 uncertain, 0 closed")
     body = """
       TRANSCRIPT, as of 2020-01-01
 
@@ -57,9 +34,7 @@ test "all three files show the new names, and a tie is in their order" with scen
 }
 
 test "a word that's spelled like OLD stays, and so does a speaker with no --name" with scenarios {
-  with_interview(() => {
-    write_file("words.csv", "start,end,word\n0,1,-x\n1.2,1.6,-x\n4.2,5,-x\n")
-    write_file("speakers.csv", "start,end,speaker\n0,4,-x\n1,5,Bob\n")
+  with_interview("0,1,-x\n1.2,1.6,-x\n4.2,5,-x\n", "0,4,-x\n1,5,Bob\n", () => {
     expect run("--name -x=Cy").exit_code == 0
     expect output("public.txt")
       .ends_with("] Cy: -x\n\n[00:00:01] Uncertain (Bob or Cy): -x\n\n[00:00:04] Bob: -x\n")
@@ -68,7 +43,7 @@ test "a word that's spelled like OLD stays, and so does a speaker with no --name
 }
 
 test "a --name that's badly written is a bad command line" with scenarios {
-  with_interview(() => {
+  with_interview(farm_story, speaking, () => {
     expect run(both_names).exit_code == 0
     before = outputs()
     (options, message) = each(
@@ -77,47 +52,37 @@ test "a --name that's badly written is a bad command line" with scenarios {
       ("--name 'SPEAKER_00=A\tB'", "--name has a control character in NEW"),
       ("--name SPEAKER_00=Thérèse --name SPEAKER_00=Marie", "--name is given twice for SPEAKER_00"),
     )
-    expect run(options) == CommandResult { exit_code: 2, stderr: "turns: {message}\n" }
+    expect run(options) == refusal(message)
     expect outputs() == before
   })
 }
 
 test "a --name that doesn't fit the speakers file is refused as an input is" with scenarios {
-  with_interview(() => {
+  with_interview(farm_story, speaking, () => {
     shared = "--name would show both SPEAKER_00 and SPEAKER_01 as"
     (options, message) = each(
       ("--name SPEAKER_0=Thérèse", "--name is given for SPEAKER_0, who isn't in the speakers file"),
       ("--name SPEAKER_00=Thérèse --name SPEAKER_01=The\u{301}re\u{300}se", "{shared} Thérèse"),
       ("--name SPEAKER_00=SPEAKER_01", "{shared} SPEAKER_01"),
     )
-    expect run(options) == CommandResult { exit_code: 2, stderr: "turns: {message}\n" }
+    expect run(options) == refusal(message)
     expect run(both_names).exit_code == 0
     before = outputs()
 
     // A refused run gives no warning, even of a passage that would open.
-    write_file("closed.csv", "start,end,until\n3,4,1999-12-31\n")
-    expect run(options) == CommandResult {
-      exit_code: 2,
-      stderr: "turns: {message}\n"
-        + "turns: out/public.txt is from an earlier run, and may show words that are now closed\n",
-    }
-
+    write_file("closed", "start,end,until\n3,4,1999-12-31\n")
+    expect run(options) == refusal_with_reminder(message)
     expect outputs() == before
   })
 }
 
-fn run_with(options: Str, decisions: Str) -> CommandResult {
-  write_file("decisions.csv", decisions)
-  run("{options} --decisions decisions.csv")
-}
-
 test "a decision may give either name, and the list shows the new one" with scenarios {
-  with_interview(() => {
-    write_file("closed.csv", "start,end,until\n3,4,2045-12-31\n")
+  with_interview(farm_story, speaking, () => {
+    write_file("closed", "start,end,until\n3,4,2045-12-31\n")
     expect run_with(
-      both_names,
       "line,word,decision\n4,Mm-hmm.,SPEAKER_01\n4,Mm-hmm.,Paul\n6,[closed],Paul\n2,We,?\n",
-    ) == summary("1 uncertain, 2 decided, 1 closed")
+      both_names,
+    ) == summary("7 words: 1 uncertain, 2 decided, 1 closed")
     expect list_rows() == [
       "2,00:00:00.000,00:00:01.000,We,overlap,Thérèse,?",
       "4,00:00:01.200,00:00:01.600,Mm-hmm.,tie,Paul or Thérèse,Paul",
@@ -129,33 +94,33 @@ test "a decision may give either name, and the list shows the new one" with scen
 }
 
 test "a new name may hold an =" with scenarios {
-  with_interview(() => {
+  with_interview(farm_story, speaking, () => {
     expect run_with(
-      "--name ' SPEAKER_01 = Paul=P '",
       "line,word,decision\n4,Mm-hmm.,Paul=P\n8,Later.,SPEAKER_00\n",
-    ) == summary("0 uncertain, 2 decided, 0 closed")
+      "--name ' SPEAKER_01 = Paul=P '",
+    ) == summary("7 words: 0 uncertain, 2 decided, 0 closed")
     expect output("public.txt").contains("] SPEAKER_00: We lost [Paul=P: Mm-hmm.] the farm.\n")
   })
 }
 
 test "when names are swapped, old decisions keep their person, and the list reads back"
     with scenarios {
-  with_interview(() => {
+  with_interview(farm_story, speaking, () => {
     swap = "--name SPEAKER_00=SPEAKER_01 --name SPEAKER_01=SPEAKER_00"
-    expect run_with(swap, "line,word,decision\n4,Mm-hmm.,SPEAKER_01\n").exit_code == 0
+    expect run_with("line,word,decision\n4,Mm-hmm.,SPEAKER_01\n", swap).exit_code == 0
     expect output("public.txt").contains("] SPEAKER_01: We lost [SPEAKER_00: Mm-hmm.] the farm.\n")
     expect list_rows()[0].ends_with(",tie,SPEAKER_00 or SPEAKER_01,SPEAKER_00 (was SPEAKER_01)")
 
     before = outputs()
-    expect run_with(swap, output("uncertain.csv")).exit_code == 0 and outputs() == before
+    expect run_with(output("uncertain.csv"), swap).exit_code == 0 and outputs() == before
   })
 }
 
 test "a list of new names is refused if --name is forgotten" with scenarios {
-  with_interview(() => {
-    expect run_with(both_names, "line,word,decision\n4,Mm-hmm.,SPEAKER_01\n").exit_code == 0
+  with_interview(farm_story, speaking, () => {
+    expect run_with("line,word,decision\n4,Mm-hmm.,SPEAKER_01\n", both_names).exit_code == 0
     before = outputs()
-    outcome = run_with("", output("uncertain.csv"))
+    outcome = run_with(output("uncertain.csv"))
     expect outcome.exit_code == 2 and outcome.stderr.contains("--name") and outputs() == before
   })
 }
@@ -183,33 +148,31 @@ test "however names are confused, each word keeps its person and the list reads 
     }
   }
 
-  with_interview(() => {
-    // Each speaker has one word, in a paragraph of its own, and a decision gives it that name.
-    var words = "start,end,word\n", speakers = "start,end,speaker\n", rows = "line,word,decision\n"
-    for index, speaker in new_names.keys() {
-      words.add("{index * 10},{index * 10 + 5},word\n")
-      speakers.add("{index * 10},{index * 10 + 5},\"{speaker}\"\n")
-      rows.add("{index + 2},word,\"{speaker}\"\n")
-    }
+  // Each speaker has one word, in a paragraph of its own, and a decision gives it that name.
+  var words = "", speakers = "", rows = "line,word,decision\n"
+  for index, speaker in new_names.keys() {
+    words.add("{index * 10},{index * 10 + 5},word\n")
+    speakers.add("{index * 10},{index * 10 + 5},\"{speaker}\"\n")
+    rows.add("{index + 2},word,\"{speaker}\"\n")
+  }
 
-    write_file("words.csv", words)
-    write_file("speakers.csv", speakers)
-    plain = run_with("", rows)
+  with_interview(words, speakers, () => {
+    plain = run_with(rows)
     expect plain.exit_code == 0
     wanted = labels().map(label => new_names.get(label) else label)
 
     options = new_names.map((speaker, name) => "--name \"{speaker}={name}\"").join(" ")
-    expect run_with(options, rows) == plain and labels() == wanted
+    expect run_with(rows, options) == plain and labels() == wanted
     before = outputs()
-    expect run_with(options, output("uncertain.csv")) == plain and outputs() == before
+    expect run_with(output("uncertain.csv"), options) == plain and outputs() == before
 
     // A speaker whose old name is ? can be decided only by the new one.
     if new_names.keys().find("?") is some(index) {
       name = new_names.values()[index]
       by_new_name = rows.replace("\"?\"", "\"{name}\"")
-      expect run_with(options, by_new_name).exit_code == 0
+      expect run_with(by_new_name, options).exit_code == 0
       decided = outputs()
-      expect run_with(options, output("uncertain.csv")).exit_code == 0 and outputs() == decided
+      expect run_with(output("uncertain.csv"), options).exit_code == 0 and outputs() == decided
     }
   })
 }
