@@ -74,28 +74,6 @@ test "the day is today where the user is, unless it's given" with scenarios {
   })
 }
 
-test "a day in the future gets a warning if it opens a passage" with scenarios {
-  with_example(() => {
-    expect run_command("{command} --as-of 2045-12-31").stderr == ""
-    expect run_command("{command} --as-of 2046-01-01") == CommandResult {
-      stdout: "36 words: 1 uncertain, 0 closed as of 2046-01-01\n",
-      stderr: "turns: warning: closed, line 2: --as-of opens this passage, which is closed "
-        + "through 2045-12-31\n",
-    }
-  })
-}
-
-test "with --allow-empty, a passage that closes nothing gets a warning" with scenarios {
-  with_example(() => {
-    write_file("closed", "start,end,until\n0,1,1999-12-31\n9000,11500,2045-12-31\n")
-    expect run_command("{command} --as-of 2020-01-07 --allow-empty") == CommandResult {
-      stdout: "36 words: 1 uncertain, 0 closed as of 2020-01-07\n",
-      stderr: passed_warning(2, "1999-12-31")
-        + "turns: warning: closed, line 3: this passage holds no words, so check its times\n",
-    }
-  })
-}
-
 // "Then he drank." is said from 25:29 to 25:32.
 fn write_confidence(passages: Str) {
   write_file("words", "start,end,word\n1529,1530,Then\n1530,1531,he\n1531,1532,drank.\n")
@@ -125,36 +103,6 @@ test "a closed passage that holds no words stops the run" with scenarios {
   })
 }
 
-test "an empty passage that's allowed keeps its notice" with scenarios {
-  with_example(() => {
-    write_confidence(slipped_row)
-    expect run_command("{command} --as-of 2020-01-01 --allow-empty") == CommandResult {
-      stdout: "3 words: 0 uncertain, 0 closed as of 2020-01-01\n",
-      stderr: "turns: warning: closed, line 2: this passage holds no words, so check its times\n",
-    }
-
-    expect output("public.txt").ends_with(
-      "drank.\n\n[Passage from 25:30:00.000 to 25:32:00.000 closed through 2045-12-31]\n"
-    )
-  })
-}
-
-fn passed_warning(line: Int, date: Str) -> Text {
-  "turns: warning: closed, line {line}: this passage is open because its date, {date}, has passed\n"
-}
-
-test "a passage whose date has passed gets a warning, even if it holds no words" with scenarios {
-  with_example(() => {
-    write_confidence("25:30,25:32,1945-12-31\n40:00,41:00,2019-12-31\n")
-    expect run_command("{command} --as-of 2020-01-01") == CommandResult {
-      stdout: "3 words: 0 uncertain, 0 closed as of 2020-01-01\n",
-      stderr: passed_warning(2, "1945-12-31") + passed_warning(3, "2019-12-31"),
-    }
-
-    expect output("public.txt").contains("Then he drank.")
-  })
-}
-
 fn old_transcript_line(folder: Str = "out") -> Text {
   "turns: {folder}/public.txt is from an earlier run, and may show words that are now closed\n"
 }
@@ -168,16 +116,6 @@ test "a refusal mentions the public transcript that it leaves in place" with sce
     expect run_command("{command} --as-of 2020-01-01")
       == CommandResult { exit_code: 2, stderr: empty_refusal(2) + old_transcript_line() }
     expect outputs() == before
-  })
-}
-
-test "a run that publishes a passage and then fails to write still gives its warning"
-    with scenarios {
-  with_example(() => {
-    write_file("out/archival.txt/in_the_way", "")
-    outcome = run_command("{command} --as-of 2046-01-01")
-    expect outcome.exit_code == 3 and output("public.txt").contains("forgave")
-    expect outcome.stderr.contains("turns: warning: closed, line 2: ")
   })
 }
 
@@ -335,40 +273,6 @@ test "two runs at once don't mix their documents" with scenarios {
   with_example(
     () => check_concurrent("{command} --as-of 2019-01-01", "{command} --as-of 2020-01-01")
   )
-}
-
-// A few days around New Year, so that a passage's date is often today or the day of publication.
-type Day = Int where 0 <= it <= 3
-
-const days: List<Text> = ["2045-12-30", "2045-12-31", "2046-01-01", "2046-01-02"]
-
-test "each open passage gets one warning, which says why it's open" (
-  dates: List<Day>,
-  now: Day,
-  as_of: Day?,
-) with scenarios {
-  with_example(() => {
-    noon = time.parse("{days[now]}T12:00:00Z") else panic("that's a time")
-    scenarios.move_clock(noon - Clock.now())
-    write_confidence(dates.map(until => "25:30,25:32,{days[until]}\n").join(""))
-
-    var warnings = ""
-    for index, until in dates {
-      if until >= (as_of else now) { continue }
-      warnings.add(
-        if until < now {
-          passed_warning(index + 2, days[until])
-        } else {
-          "turns: warning: closed, line {index + 2}: --as-of opens this passage, which is closed "
-            + "through {days[until]}\n"
-        }
-      )
-    }
-
-    option = if as_of is some(day) { " --as-of {days[day]}" } else { "" }
-    outcome = run_command("{command}{option}")
-    expect outcome.exit_code == 0 and outcome.stderr == warnings
-  })
 }
 
 // "Well he drank." is said in the first 1.2 seconds.

@@ -27,6 +27,15 @@ pub fn with_interview(words: Str, speakers: Str, closed: Str = "", scene: fn()) 
   })
 }
 
+// Starts a machine where Ann says "Then he drank." from 25:29 to 25:32, with these closed rows.
+pub fn with_confidence(closed: Str, scene: fn()) {
+  words = "1529,1530,Then\n1530,1531,he\n1531,1532,drank.\n"
+  with_interview(words, "1529,1532,Ann\n", closed, scene)
+}
+
+// This row should close "he drank.", but a spreadsheet took 25:30 and 25:32 for hours and minutes.
+pub const slipped_row = "25:30:00,25:32:00,2045-12-31\n"
+
 // Writes these rows, each under its file's header.
 pub fn write_interview(words: Str, speakers: Str, closed: Str = "") {
   write_file("words", "start,end,word\n{words}")
