@@ -78,10 +78,11 @@ pub fn refusal(message: Str) -> CommandResult {
   CommandResult { exit_code: 2, stderr: "turns: {message}\n" }
 }
 
-// A run that's refused, and points out the public transcript that it leaves in `folder`.
+// The line that follows a refusal if `folder` has a public transcript.
+pub fn reminder(folder: Str = "out") -> Text {
+  "turns: {folder}/public.txt is from an earlier run, and may show words that are now closed\n"
+}
+
 pub fn refusal_with_reminder(message: Str, folder: Str = "out") -> CommandResult {
-  refusal(
-    "{message}\n"
-      + "turns: {folder}/public.txt is from an earlier run, and may show words that are now closed"
-  )
+  CommandResult { exit_code: 2, stderr: refusal(message).stderr + reminder(folder) }
 }
