@@ -277,13 +277,15 @@ fn Saved.draw(edit rng: random.Rng) -> Saved {
 
 fn Saved.text(self) -> Text { @rows.map(row => "{row.join(@separator)}\r\n").join("") }
 
+const other_headings: List<Text> = ["notes", "", "décision", "decisions", "Bob"]
+
 type Typing = new_column | renamed_column | beside_the_sheet | past_one_row | title | footnote
 
 // Types "Bob" somewhere that isn't one of the program's columns.
 fn Saved.type_in(edit self, edit rng: random.Rng, typing: Typing) {
   row = 1 + rng.below(@rows.size - 1)
   column = rng.below(@rows[0].size)
-  heading = ["notes", "", "décision", "decisions", "Bob"][rng.below(5)]
+  heading = other_headings[rng.below(other_headings.size)]
   match typing {
     :new_column => {
       // The heading may also repeat one of the program's.
@@ -390,7 +392,7 @@ const awkward: List<Text> = [
   "\u{feff}",
 ]
 
-type Awkward = Int where 0 <= it <= 14
+type Awkward = Int where 0 <= it < awkward.size
 
 fn spelled(pieces: (Awkward, List<Awkward>)) -> Text {
   awkward[pieces.0] + pieces.1.first_items(3).map(piece => awkward[piece]).join("")

@@ -130,7 +130,7 @@ const lookalikes: List<Text> = [
   "A", "B", "?", "@a", "'@a", "''@a", "B (was A)", "'@a (was A)", "@a (was A)", "a,@b",
 ]
 
-type Lookalike = Int where 0 <= it <= 9
+type Lookalike = Int where 0 <= it < lookalikes.size
 
 // Returns the label over each paragraph of the public transcript.
 fn labels() -> List<Text> {

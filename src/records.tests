@@ -188,8 +188,8 @@ const line_ends: List<Text> = ["\n", "\r\n", "", " ", "\r", "\u{c}", "\u{85}", "
 // Other columns, with digits that may run into a passage's.
 const other_headings: List<Text> = ["note", "", "note 2", "2019-06", "2019-06-1", "20190601"]
 
-type LineEnd = Int where 0 <= it <= 7
-type Heading = Int where 0 <= it <= 5
+type LineEnd = Int where 0 <= it < line_ends.size
+type Heading = Int where 0 <= it < other_headings.size
 type Year = Int where 0 <= it <= 9999
 type Month = Int where 1 <= it <= 12
 type DayOfMonth = Int where 1 <= it <= 28

@@ -6,7 +6,7 @@ import ./runs { command, output, run, slipped_row, summary, with_confidence, wit
 // A few days around New Year, so that a passage's date is often today or the day of publication.
 const days: List<Text> = ["2045-12-30", "2045-12-31", "2046-01-01", "2046-01-02"]
 
-type Day = Int where 0 <= it <= 3
+type Day = Int where 0 <= it < days.size
 
 fn warning(line: Int, message: Str) -> Text { "turns: warning: closed, line {line}: {message}\n" }
 
