@@ -84,6 +84,16 @@ test "a decision that doesn't fit stops the run, and older output stays" with sc
   })
 }
 
+test "a word that a spreadsheet rewrote is refused, and [closed] gets round that" with scenarios {
+  (word, rewritten) = each(("007", "7"), ("e\u{301}te\u{301}", "été"))
+  with_interview("0,1,{word}\n", "0,1,Ann\n0,1,Bob\n", () => {
+    expect run_with("line,word,decision\n2,{rewritten},Ann\n")
+      == refusal("decisions, line 2: word isn't what the words file has on that line")
+    expect run_with("line,word,decision\n2,[closed],Ann\n")
+      == summary("1 word: 0 uncertain, 1 decided, 0 closed")
+  })
+}
+
 test "a missing decisions file isn't taken for an empty one" with scenarios {
   with_interview(farm_story, speaking, () => {
     expect run("--decisions lost.csv") == refusal("lost.csv: no such file or folder")

@@ -2,7 +2,7 @@
 import server/scenarios { CommandResult, check_concurrent, run_command, write_file }
 import ./runs {
   command, example_closed, example_speakers, example_words, output, output_names, outputs, refusal,
-  refusal_with_reminder, with_example,
+  refusal_with_reminder, still_story, summary, with_example, with_interview, with_machine,
 }
 
 // The tests look at every file that the program writes.
@@ -54,6 +54,32 @@ test "the example's three documents" with scenarios {
   })
 }
 
+test "an interview may have no words" with scenarios {
+  with_interview("", "", () => {
+    expect runs.run() == summary("0 words: 0 uncertain, 0 closed")
+    expect outputs() == [
+      "PUBLIC TRANSCRIPT, as of 2020-01-01\n",
+      "ARCHIVAL TRANSCRIPT, as of 2020-01-01\n",
+      "\u{feff}line,start,end,word,reason,speakers,decision\n",
+    ]
+  })
+}
+
+test "on its last day, a passage closes a word by a nanosecond, and an instant at its edge"
+    with scenarios {
+  with_interview(still_story, "0,3,Ann\n", "0.999999999,2,2020-01-01\n", () => {
+    expect runs.run() == summary("4 words: 0 uncertain, 3 closed")
+    expect output("public.txt") == """
+      PUBLIC TRANSCRIPT, as of 2020-01-01
+
+      [Passage from 00:00:00.999999999 to 00:00:02.000 closed through 2020-01-01]
+
+      [00:00:02] Ann: still.
+
+      """
+  })
+}
+
 test "the day is today where the user is, unless it's given" with scenarios {
   with_example(settings: ["TZ=PST8"], () => {
     // It's already 2046 in Greenwich.
@@ -83,6 +109,21 @@ test "a name is one speaker's, however its accents are stored" with scenarios {
     )
     expect run_command("{command} --as-of 2020-01-07").exit_code == 0
     expect outputs() == before
+  })
+}
+
+test "a tie is exact to the nanosecond, however the records are split or repeated" with scenarios {
+  with_machine(() => {
+    write_file("words", "start;end;word\n0;1,0;We\n1,0;2;left\n2;3;home.\n")
+    write_file(
+      "speakers",
+      "start\tend\tspeaker\n0\t0.25\tRené\n0.25\t0.75\tBob\n0.75\t1\tRene\u{301}\n"
+        + "1\t1.5\tBob\n1\t1.5\tBob\n1.5\t2\tRené\n2\t2.500000001\tBob\n2.500000001\t3\tRené\n",
+    )
+    write_file("closed", "start,end,until\n")
+    expect runs.run() == summary("3 words: 2 uncertain, 0 closed")
+    expect output("public.txt")
+      .ends_with("\n[00:00:00] Uncertain (Bob or René): We left\n\n[00:00:02] Bob: home.\n")
   })
 }
 

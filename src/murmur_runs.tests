@@ -35,6 +35,25 @@ test "options change what counts as a brief murmur" with scenarios {
   })
 }
 
+test "a murmur gets a turn if it's just over --brief, or has a soft hyphen inside" with scenarios {
+  with_machine(() => {
+    words = "0,1,We\n1,1.4,Mm.\n2,3,lost\n3,3.401,Yeah.\n4,5,the\n5,5.4,Mm\u{ad}hmm.\n6,7,farm.\n"
+    speakers = "0,1,Ann\n1,2,Bob\n2,3,Ann\n3,4,Bob\n4,5,Ann\n5,6,Bob\n6,7,Ann\n"
+    expect transcript_of(words, speakers, "--brief 400ms") == """
+      [00:00:00] Ann: We [Bob: Mm.] lost
+
+      [00:00:03] Bob: Yeah.
+
+      [00:00:04] Ann: the
+
+      [00:00:05] Bob: Mm\u{ad}hmm.
+
+      [00:00:06] Ann: farm.
+
+      """
+  })
+}
+
 test "a murmur is shown as the storyteller's only if her records overlap it most" with scenarios {
   with_example(() => {
     // The murmur lasts from 5.0 to 5.4.

@@ -2,7 +2,7 @@
 import server/scenarios { CommandResult, read_file, run_command, write_file }
 import ./runs {
   command, nothing_was_written, output, outputs, refusal, refusal_with_reminder, reminder, run,
-  slipped_row, summary, with_confidence, with_example, with_interview,
+  slipped_row, still_story, summary, with_confidence, with_example, with_interview,
 }
 
 const milliseconds_refusal = "words: more than half of these words each last more than 30 "
@@ -86,6 +86,12 @@ test "one bad row anywhere in a long file stops the run, and older output stays"
     outcome = run_command("{command} --as-of 2020-01-08")
     expect outcome.exit_code == 2 and outcome.stderr.starts_with("turns: {file}, line {line}: ")
     expect outputs() == before
+  })
+}
+
+test "February 29 is a date only in a leap year" with scenarios {
+  with_interview(still_story, "0,3,Ann\n", "0,1,2044-02-29\n1,2,2045-02-29\n", () => {
+    expect_refusal("", "closed, line 3: until must be a date, such as 2040-12-31")
   })
 }
 

@@ -10,6 +10,9 @@ pub const example_closed: [u8] = embed "../example/closed.csv"
 pub const farm_story =
   "0,1,We\n1,2,lost\n1.2,1.6,Mm-hmm.\n2,3,the\n3,4,farm.\n4.2,5,When?\n6,7,Later.\n"
 
+// The rows of another, in which "the" has no length.
+pub const still_story = "0,1,We\n1,2,hid\n2,2,the\n2,3,still.\n"
+
 // Starts a machine that has no files.
 pub fn with_machine(scene: fn()) { scenarios.run(main.main, autostart: false, scene) }
 

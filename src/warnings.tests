@@ -1,7 +1,10 @@
 // Runs the real main on passages that get a warning, because they're open or hold no words.
 import time
 import server/scenarios { CommandResult, run_command, write_file }
-import ./runs { command, output, run, slipped_row, summary, with_confidence, with_example }
+import ./runs {
+  command, output, run, slipped_row, still_story, summary, with_confidence, with_example,
+  with_interview,
+}
 
 // A few days around New Year, so that a passage's date is often today or the day of publication.
 const days: List<Text> = ["2045-12-30", "2045-12-31", "2046-01-01", "2046-01-02"]
@@ -28,6 +31,15 @@ test "a day in the future gets a warning if it opens a passage" with scenarios {
     expect run_command("{command} --as-of 2046-01-01") == CommandResult {
       stdout: "36 words: 1 uncertain, 0 closed as of 2046-01-01\n",
       stderr: as_of_warning(2, "2045-12-31"),
+    }
+  })
+}
+
+test "a day that's thousands of years off gets that warning too" with scenarios {
+  with_interview(still_story, "0,3,Ann\n", "1,2,9000-12-31\n", () => {
+    expect run_command("{command} --as-of 9001-01-01") == CommandResult {
+      stdout: "4 words: 0 uncertain, 0 closed as of 9001-01-01\n",
+      stderr: as_of_warning(2, "9000-12-31"),
     }
   })
 }
