@@ -3,7 +3,7 @@ import unicode
 import ./attribution { Spoken, Voice }
 import ./documents
 import ./naming { Names }
-import ./records { Invalid, Row, Segment, Word }
+import ./records { Invalid, Row, Segment, Table, Word }
 
 pub type Decision = speaker(Text) | cannot_tell
 
@@ -27,7 +27,7 @@ pub fn read(text: Str, words: [Word], segments: [Segment], names: Names) -> Deci
   positions = Map.of_pairs(List.filled_by(words.size, at => (words[at].line, at)))
   spellings = Spellings.new(segments, names)
   var decided = Decisions(), first_rows = Map<Int, Int>()
-  records.for_each_row(text, ["line", "word", "decision"], row => {
+  Table.new(text, ["line", "word", "decision"]).for_each_row(row => {
     invariant are_known(decided, words, segments)
 
     if row.is_blank("decision") { return }
@@ -65,10 +65,9 @@ pub data Listed { row: Int, line: Int }
 pub fn read_listed(text: Str) -> List<Listed> {
   if unicode.trim(text.trim_prefix("\u{feff}")).is_empty() { return [] }
   needed = documents.list_columns.filter(name => name != "decision").map(name => name[..])
-  lines = text.lines()
-  header = records.read_header(lines, needed)
-  has_decisions = header.names.has("decision")
-  if header.names.size > (if has_decisions { needed.size + 1 } else { needed.size }) {
+  table = Table.new(text, needed)
+  header = table.header
+  if not header.has_only(documents.list_columns) {
     fail Invalid {
       line: header.line,
       message: "the header has a column that the program doesn't write",
@@ -77,13 +76,14 @@ pub fn read_listed(text: Str) -> List<Listed> {
 
   // A spreadsheet that splits at tabs takes each line for one cell. A column that's typed beside
   // that with no heading adds only a tab to the header, which passes for padding.
-  if not lines[header.line - 1].trim().has('\t')
-      and lines.find_where(each => each.trim().has('\t')) is some(index) {
+  if not header.text.trim().has('\t')
+      and table.lines.find_where(each => each.trim().has('\t')) is some(index) {
     fail Invalid { line: index + 1, message: "a tab gives a row more cells than the header" }
   }
 
+  has_decisions = header.has("decision")
   var listed = List<Listed>()
-  records.for_each_row(text, needed, row => {
+  table.for_each_row(row => {
     if has_decisions and not row.is_blank("decision") {
       listed.push(Listed { row: row.line, line: read_line(row) })
     }

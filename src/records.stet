@@ -16,19 +16,32 @@ pub data Passage { span: Span, until: time.Date, line: Int } where span.start < 
 // The message never quotes a cell, which might hold a closed word.
 pub data Invalid { line: Int, message: Text }
 
-// A row that has a valid span, and something in its file's own column.
-data Timed { span: Span, value: Text, line: Int }
+// A file whose header has been read, and whose rows haven't.
+pub type Table { pub readonly header: Header, pub readonly lines: List<Str> }
 
-// How a file's rows are laid out. `names` has each column that's needed, once.
-pub type Header { separator: csv.Separator, pub readonly names: List<Text>, pub readonly line: Int }
+// A file's first line that isn't empty. `names` has each column that's needed, once.
+pub type Header {
+  pub readonly text: Text,
+  pub readonly line: Int,
+  separator: csv.Separator,
+  names: List<Text>,
+}
 
 // A row that has a cell for each of the header's names.
 pub type Row { header: read Header, cells: List<Text>, pub readonly line: Int }
 
+// A table whose columns include start, end and `own_column`.
+type TimedTable { table: Table, own_column: Str }
+
+// A row that has a valid span, and something in its file's own column.
+data TimedRow { span: Span, value: Text, line: Int }
+
 const separators: List<csv.Separator> = [',', ';', '\t', '|']
 
 pub fn read_words(text: Str) -> List<Word> {
-  read_timed(text, "word").map(row => Word { span: row.span, text: row.value, line: row.line })
+  TimedTable.new(text, "word")
+    .read_rows()
+    .map(row => Word { span: row.span, text: row.value, line: row.line })
 }
 
 // A song or a silence may be one long word, but most of an interview's words are short.
@@ -38,7 +51,8 @@ pub fn may_be_in_milliseconds(words: [Word]) -> Bool {
 
 // An é may be stored as one character or two, and that mustn't make two people of one.
 pub fn read_segments(text: Str) -> List<Segment> {
-  read_timed(text, "speaker")
+  TimedTable.new(text, "speaker")
+    .read_rows()
     .map(row => Segment { span: row.span, speaker: unicode.nfc(row.value) })
 }
 
@@ -48,11 +62,12 @@ pub fn read_passages(text: Str) -> List<Passage> {
     is_undated(top.bytes)
   }
 
+  timed = TimedTable.new(text, "until")
+  header = timed.table.header
+
   // A row that's appended to a file with no final newline may pass for more of the header's
   // columns.
-  lines = text.lines()
-  header = read_header(lines, ["start", "end", "until"])
-  if holds_date(lines[header.line - 1].bytes) {
+  if holds_date(header.text.bytes) {
     fail Invalid {
       line: header.line,
       message: "the header holds a date, so a passage may be on its line. Give each passage a "
@@ -60,7 +75,7 @@ pub fn read_passages(text: Str) -> List<Passage> {
     }
   }
 
-  read_timed(text, "until").map(row => {
+  timed.read_rows().map(row => {
     line = row.line
     until = time.Date.parse(row.value)
       else fail Invalid { line, message: "until must be a date, such as 2040-12-31" }
@@ -80,41 +95,49 @@ spec fn is_undated(line: [u8]) -> Bool {
   every at in 0..line.size - 9 { time.Date.parse(line[at..at + 10]) is none }
 }
 
-fn read_timed(text: Str, column: Str) -> List<Timed> {
-  var rows = List<Timed>()
-  for_each_row(text, ["start", "end", column], row => {
+fn TimedTable.new(text: Str, own_column: Str) -> TimedTable {
+  TimedTable { table: Table.new(text, ["start", "end", own_column]), own_column }
+}
+
+fn TimedTable.read_rows(self) -> List<TimedRow> {
+  var rows = List<TimedRow>()
+  @table.for_each_row(row => {
     line = row.line
     start = row.read_time("start")
     end = row.read_time("end")
     if end < start { fail Invalid { line, message: "end is before start" } }
-    rows.push(Timed { span: Span { start, end }, value: row.read_cell(column), line })
+    rows.push(TimedRow { span: Span { start, end }, value: row.read_cell(@own_column), line })
   })
 
   rows
 }
 
-// Visits each row that isn't blank, in a table that has the `needed` columns.
+// Refuses a file whose header doesn't have the `needed` columns.
+pub fn Table.new(text: Str, needed: [Str]) -> Table {
+  lines = text.lines()
+  Table { header: read_header(lines, needed), lines }
+}
+
+// Visits each row that isn't blank.
 //
 // Each line is parsed on its own. In plain CSV, two stray quotes make one cell of all the rows
 // between them, which would drop a closed passage, or give closed words the time of an open one.
-pub fn for_each_row(text: Str, needed: [Str], visit: fn(Row) fails Invalid) {
-  lines = text.lines()
-  header = read_header(lines, needed)
-  for index, each in lines {
+pub fn Table.for_each_row(self, visit: fn(Row) fails Invalid) {
+  for index, each in @lines {
     line = index + 1
-    if line <= header.line or each.is_empty() { continue }
-    cells = split_cells(each, header.separator, line)
-    if cells.size != header.names.size {
+    if line <= @header.line or each.is_empty() { continue }
+    cells = split_cells(each, @header.separator, line)
+    if cells.size != @header.names.size {
       fail Invalid { line, message: "a row has a different number of cells than the header" }
     }
 
-    if not cells.all(cell => cell.is_blank()) { visit(Row { header, cells, line }) }
+    if not cells.all(cell => cell.is_blank()) { visit(Row { header: @header, cells, line }) }
   }
 }
 
 // Reads the first line that isn't empty. The separator is the one by which it names the columns,
 // whatever the cells hold.
-pub fn read_header(lines: [Str], needed: [Str]) -> Header {
+fn read_header(lines: [Str], needed: [Str]) -> Header {
   top = lines.find_where(each => not each.is_empty()) else 0
   text = lines.get(top) else ""
   line = top + 1
@@ -137,7 +160,14 @@ pub fn read_header(lines: [Str], needed: [Str]) -> Header {
     }
   }
 
-  Header { separator, names, line }
+  Header { text, line, separator, names }
+}
+
+pub fn Header.has(self, column: Str) -> Bool { @names.has(column) }
+
+// Says whether each of the header's names is one of `columns`, and none is repeated.
+pub fn Header.has_only(self, columns: [Text]) -> Bool {
+  @names.all(name => columns.has(name) and @names.count(each => each == name) == 1)
 }
 
 fn read_names(text: Str, separator: csv.Separator, line: Int) -> List<Text> {
