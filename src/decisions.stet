@@ -1,7 +1,7 @@
 // What staff decide, on listening, about who said a word.
 import unicode
 import ./attribution { Spoken, Voice }
-import ./documents
+import ./list_form
 import ./naming { Names }
 import ./records { Invalid, Row, Segment, Table, Word }
 
@@ -9,9 +9,6 @@ pub type Decision = speaker(Text) | cannot_tell
 
 // Each decided word's line in the words file, and its decision.
 pub type Decisions = Map<Int, Decision>
-
-// The decision cell for "listened, and can't tell".
-const cannot_tell_mark = "?"
 
 // `speakers` says who is meant by each thing that a decision may say, and `cells` says which of
 // those the list gives for each speaker.
@@ -64,10 +61,10 @@ pub data Listed { row: Int, line: Int }
 // own columns, since replacing it would lose that.
 pub fn read_listed(text: Str) -> List<Listed> {
   if unicode.trim(text.trim_prefix("\u{feff}")).is_empty() { return [] }
-  needed = documents.list_columns.filter(name => name != "decision").map(name => name[..])
+  needed = list_form.columns.filter(name => name != "decision").map(name => name[..])
   table = Table.new(text, needed)
   header = table.header
-  if not header.has_only(documents.list_columns) {
+  if not header.has_only(list_form.columns) {
     fail Invalid {
       line: header.line,
       message: "the header has a column that the program doesn't write",
@@ -98,12 +95,12 @@ fn read_line(row: Row) -> Int {
 }
 
 fn fits(cell: Str, word: Word) -> Bool {
-  cell == word.text or cell == documents.masked_word or cell == documents.as_listed(word.text)
+  cell == word.text or cell == list_form.masked_word or cell == list_form.escaped(word.text)
 }
 
 fn read_decision(row: Row, spellings: Spellings) -> Decision {
   cell = row.read_cell("decision")
-  if cell == cannot_tell_mark { return :cannot_tell }
+  if cell == list_form.cannot_tell_mark { return :cannot_tell }
   name = spellings.speakers.get(unicode.nfc(cell)) else fail Invalid {
     line: row.line,
     message: "decision must be ? or a name that's in the speakers file or given by --name",
@@ -123,22 +120,21 @@ pub fn Spellings.new(segments: [Segment], names: Names) -> Spellings {
   }
 
   var speakers = names_by_spelling(segments), cells = Map<Text, Text>()
-  for speaker, name in names.shown {
-    _ = speakers.get_or_insert(documents.as_listed(name), speaker)
-  }
+  for speaker, name in names.shown { _ = speakers.get_or_insert(list_form.escaped(name), speaker) }
 
   for speaker, name in names.shown { _ = speakers.get_or_insert(name, speaker) }
   for speaker, name in names.shown {
     // A list must read back as it was meant, so it can't give a name that means something else.
     var cell = name
-    is_misread = name == cannot_tell_mark or speakers.get(documents.as_listed(name)) != speaker
+    is_misread =
+      name == list_form.cannot_tell_mark or speakers.get(list_form.escaped(name)) != speaker
     if is_misread and name != speaker {
-      while speakers.has(cell) or speakers.has(documents.as_listed(cell)) {
+      while speakers.has(cell) or speakers.has(list_form.escaped(cell)) {
         cell.add(" (was {speaker})")
       }
 
       speakers[cell] = speaker
-      speakers[documents.as_listed(cell)] = speaker
+      speakers[list_form.escaped(cell)] = speaker
     }
 
     cells[speaker] = cell
@@ -149,7 +145,7 @@ pub fn Spellings.new(segments: [Segment], names: Names) -> Spellings {
 
 // Returns a decision as the list gives it.
 pub fn Spellings.cell_for(self, decision: Decision) -> Str {
-  :speaker(speaker) = decision else return cannot_tell_mark
+  :speaker(speaker) = decision else return list_form.cannot_tell_mark
   @cells.get(speaker) else panic("every speaker is in the speakers file")
 }
 
@@ -160,7 +156,7 @@ fn names_by_spelling(segments: [Segment]) -> Map<Text, Text> {
   }
 
   var names = Map.of(segments, segment => (segment.speaker, segment.speaker))
-  for name in names.keys() { names[documents.as_listed(name)] = name }
+  for name in names.keys() { names[list_form.escaped(name)] = name }
   names
 }
 

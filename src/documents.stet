@@ -1,9 +1,9 @@
 // Lays out the two transcripts and the list of uncertain words.
-import csv
 import time
 import ./access { Block }
 import ./attribution { Spoken, Voice }
 import ./decisions { Decisions, Spellings }
+import ./list_form
 import ./naming { Names }
 import ./records { Passage }
 import ./timing
@@ -11,13 +11,6 @@ import ./turns { Turn }
 
 // A silence this long starts a new paragraph within a turn.
 const paragraph_pause = 3 * timing.second
-
-pub const list_columns: List<Text> = [
-  "line", "start", "end", "word", "reason", "speakers", "decision",
-]
-
-// What the list shows in place of a closed word.
-pub const masked_word = "[closed]"
 
 pub fn archival(all_turns: [Turn], closed: [Passage], day: time.Date, names: Names) -> Text {
   var page = "ARCHIVAL TRANSCRIPT, as of {day}\n"
@@ -51,8 +44,8 @@ pub fn uncertain_list(
   names: Names,
   spellings: Spellings,
 ) -> Text {
-  var writer = list_writer()
-  writer.write_row(list_columns)
+  var writer = list_form.new_writer()
+  writer.write_row(list_form.columns)
   for spoken in by_overlap {
     word = spoken.word
     if spoken.voice is :certain(_) and not decided.has(word.line) { continue }
@@ -66,7 +59,7 @@ pub fn uncertain_list(
       "{word.line}",
       timing.exact(word.span.start),
       timing.exact(word.span.end),
-      if access.is_hidden(word.span, closed) { masked_word } else { word.text },
+      if access.is_hidden(word.span, closed) { list_form.masked_word } else { word.text },
       reason,
       speakers,
       if decided.get(word.line) is some(decision) { spellings.cell_for(decision) } else { "" },
@@ -75,16 +68,6 @@ pub fn uncertain_list(
 
   // Without the byte-order mark, Excel garbles accents and syllabics.
   "\u{feff}{writer.take_text()}"
-}
-
-fn list_writer() -> csv.Writer { csv.Writer.for_people(',', line_ending: :lf) }
-
-// Returns a word or a name as the list has it, with a ' before whatever could run as a formula.
-pub fn as_listed(text: Str) -> Text {
-  var writer = list_writer()
-  writer.write_row(["", text])
-  rows = csv.rows(writer.take_text(), ',') catch _ { panic("a written row can be read") }
-  rows[0][1]
 }
 
 fn notice(passage: Passage) -> Text {
