@@ -2,10 +2,11 @@
 import time
 import ./access { Block }
 import ./attribution { Spoken, Voice }
-import ./decisions { Decisions, Spellings }
+import ./decisions { Decisions }
 import ./list_form
 import ./naming { Names }
 import ./records { Passage }
+import ./spellings { Spellings }
 import ./timing
 import ./turns { Turn }
 

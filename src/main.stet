@@ -8,10 +8,13 @@ import zone
 import ./access
 import ./attribution
 import ./decisions { Decisions }
+import ./decisions_file
 import ./documents
 import ./murmurs
 import ./naming
+import ./old_list
 import ./records
+import ./spellings { Spellings }
 import ./timing
 import ./turns
 
@@ -76,9 +79,9 @@ fn parse_file<T: Owned>(name: Str, bytes: [u8], parse: fn(Str) -> T fails record
 fn Output.name_in(self, folder: cli.File) -> Text { "{folder.text().trim_suffix("/")}/{@file}" }
 
 // Returns the rows of the folder's own list that have a decision.
-fn read_old_list(folder: cli.File) -> List<decisions.Listed> {
+fn read_old_list(folder: cli.File) -> List<old_list.DecidedRow> {
   // A list is never passed over for how it looks. It's accepted only once it has been read in full.
-  claim if succeeds { io.read never called or decisions.read_listed returned _ }
+  claim if succeeds { io.read never called or old_list.read returned _ }
 
   path: Path = "{folder.path()}/{Output.uncertain.file}"
   bytes = {
@@ -88,26 +91,26 @@ fn read_old_list(folder: cli.File) -> List<decisions.Listed> {
     fail Failure.refused(e.unquoted())
   }
 
-  parse_file(Output.uncertain.name_in(folder), bytes, decisions.read_listed)
+  parse_file(Output.uncertain.name_in(folder), bytes, old_list.read)
 }
 
 // Hours of listening mustn't be lost to a forgotten option, or to typing in the folder's own list.
 fn check_no_decision_is_lost(folder: cli.File, decided: Decisions) {
   claim if succeeds { read_old_list returned _ }
-  claim after read_old_list(_) returned listed {
-    fails or every each in listed { decided.has(each.line) }
+  claim after read_old_list(_) returned rows {
+    fails or every row in rows { decided.has(row.word_line) }
   }
 
-  listed = read_old_list(folder) catch :refused(why) {
+  rows = read_old_list(folder) catch :refused(why) {
     fail Failure.refused(
       "{why}. This list may hold decisions or notes, so move it out of the folder or delete it. "
         + "To keep its decisions, give them by --decisions"
     )
   }
 
-  if listed.first_where(each => not decided.has(each.line)) is some(lost) {
+  if rows.first_where(row => not decided.has(row.word_line)) is some(lost) {
     fail Failure.refused(
-      "{Output.uncertain.name_in(folder)}, line {lost.row}: this decision would be lost, so give "
+      "{Output.uncertain.name_in(folder)}, line {lost.line}: this decision would be lost, so give "
         + "a copy of this list by --decisions, or delete the list"
     )
   }
@@ -198,7 +201,7 @@ fn run(options: Options, given: naming.Given) {
     records.read_words returned _
       and records.read_segments returned _
       and records.read_passages returned _
-      and (options.decisions is none or decisions.read returned _)
+      and (options.decisions is none or decisions_file.read returned _)
   }
 
   // A mistyped --name never publishes the label that it was meant to replace.
@@ -234,7 +237,7 @@ fn run(options: Options, given: naming.Given) {
   passages = read_records(options.closed, records.read_passages)
   names = naming.Names.new(given, segments) catch e { fail Failure.refused(e.message) }
   decided = match options.decisions {
-    some(file) => read_records(file, text => decisions.read(text, words, segments, names))
+    some(file) => read_records(file, text => decisions_file.read(text, words, segments, names))
     none => Decisions()
   }
 
@@ -243,7 +246,7 @@ fn run(options: Options, given: naming.Given) {
   day = options.as_of else today()
   closed = access.closed_on(passages, day)
   by_overlap = attribution.attribute(words, segments)
-  spellings = decisions.Spellings.new(segments, names)
+  spellings = Spellings.new(segments, names)
   list = documents.uncertain_list(by_overlap, decided, closed, names, spellings)
   spoken = decisions.apply(by_overlap, decided)
   empty = access.empty_on(passages, spoken, day)
