@@ -4,45 +4,49 @@ import ./list_form
 import ./naming { Names }
 import ./records { Segment }
 
-// `speakers` says who is meant by each thing that a decision may say, and `cells` says which of
-// those the list gives for each speaker.
-pub type Spellings { speakers: Map<Text, Text>, cells: Map<Text, Text> }
+// Each spelling, and the speaker that it means, as the speakers file names them.
+type Meanings = Map<Text, Text>
 
-// A spelling keeps its first meaning, so a new name never takes a word from its old speaker.
-pub fn Spellings.new(segments: [Segment], names: Names) -> Spellings {
-  proved require names.are_for(segments)
-  claim every _, speaker in result.speakers { naming.is_speaker(speaker, segments) }
-
-  // Whatever a decision could say without --name still means the same person.
-  claim every spelling, speaker in names_by_spelling(segments) {
-    result.speakers.get(spelling) == speaker
-  }
-
-  var speakers = names_by_spelling(segments), cells = Map<Text, Text>()
-  for speaker, name in names.shown { _ = speakers.get_or_insert(list_form.escaped(name), speaker) }
-
-  for speaker, name in names.shown { _ = speakers.get_or_insert(name, speaker) }
-  for speaker, name in names.shown {
-    // A list must read back as it was meant, so it can't give a name that means something else.
-    var cell = name
-    is_misread =
-      name == list_form.cannot_tell_mark or speakers.get(list_form.escaped(name)) != speaker
-    if is_misread and name != speaker {
-      while speakers.has(cell) or speakers.has(list_form.escaped(cell)) {
-        cell.add(" (was {speaker})")
-      }
-
-      speakers[cell] = speaker
-      speakers[list_form.escaped(cell)] = speaker
-    }
-
-    cells[speaker] = cell
-  }
-
-  Spellings { speakers, cells }
+pub type Spellings {
+  original: Meanings,      // the names in the speakers file
+  shown: Meanings,         // the names that are shown, which --name may have changed
+  qualified: Meanings,     // each "NEW (was OLD)" that the list needs
+  cells: Map<Text, Text>,  // each speaker, and the spelling that the list gives
 }
 
-pub fn Spellings.speaker_for(self, spelling: Str) -> read Text? { @speakers.get(spelling) }
+pub fn Spellings.new(segments: [Segment], names: Names) -> Spellings {
+  proved require names.are_for(segments)
+  claim every spelling: Text {
+    if result.speaker_for(spelling) is some(speaker) { naming.is_speaker(speaker, segments) }
+  }
+
+  // Whatever a decision could say without --name still means the same person.
+  claim every spelling, speaker in original_meanings(segments) {
+    result.speaker_for(spelling) == speaker
+  }
+
+  var spellings = Spellings {
+    original: original_meanings(segments),
+    shown: shown_meanings(names),
+    qualified: Meanings(),
+    cells: Map(),
+  }
+
+  for speaker, name in names.shown {
+    invariant every _, each in spellings.qualified { names.shown.has(each) }
+
+    is_misread = name != speaker and not spellings.reads_back(name, speaker)
+    cell = if is_misread { spellings.add_qualified(name, speaker) } else { name }
+    spellings.cells[speaker] = cell
+  }
+
+  spellings
+}
+
+// The speakers file's names come first, so a new name never takes a word from its old speaker.
+pub fn Spellings.speaker_for(self, spelling: Str) -> read Text? {
+  @original.get(spelling) else @shown.get(spelling) else @qualified.get(spelling)
+}
 
 // Returns a decision as the list gives it.
 pub fn Spellings.cell_for(self, decision: Decision) -> Str {
@@ -50,13 +54,43 @@ pub fn Spellings.cell_for(self, decision: Decision) -> Str {
   @cells.get(speaker) else panic("every speaker is in the speakers file")
 }
 
-// If two names share a spelling, the list's wins, so that a list always reads back as it was meant.
-fn names_by_spelling(segments: [Segment]) -> Map<Text, Text> {
-  claim every _, name in result {
-    any segment in segments { segment.speaker == name }
+// Says whether this name, once it's in the list, would be read as this speaker.
+fn Spellings.reads_back(self, name: Str, speaker: Text) -> Bool {
+  name != list_form.cannot_tell_mark and @speaker_for(list_form.escaped(name)) == speaker
+}
+
+// Gives the speaker a spelling that means nobody else, even once it's escaped, and returns it.
+fn Spellings.add_qualified(edit self, name: Str, speaker: Text) -> Text {
+  var cell: Text = name
+  while @speaker_for(cell) is not none or @speaker_for(list_form.escaped(cell)) is not none {
+    cell.add(" (was {speaker})")
   }
 
-  var names = Map.of(segments, segment => (segment.speaker, segment.speaker))
-  for name in names.keys() { names[list_form.escaped(name)] = name }
-  names
+  @qualified[cell] = speaker
+  @qualified[list_form.escaped(cell)] = speaker
+  cell
+}
+
+fn original_meanings(segments: [Segment]) -> Meanings {
+  claim every _, speaker in result { naming.is_speaker(speaker, segments) }
+
+  with_escaped(Map.of(segments, segment => (segment.speaker, segment.speaker)))
+}
+
+fn shown_meanings(names: Names) -> Meanings {
+  claim every _, speaker in result { names.shown.has(speaker) }
+
+  with_escaped(Map.of_pairs(names.shown.map((speaker, name) => (name, speaker))))
+}
+
+// Adds each name as the list has it. If that's also another's plain name, the list's meaning wins,
+// so that a list always reads back as it was meant.
+fn with_escaped(plain: Meanings) -> Meanings {
+  claim every _, speaker in result {
+    any _, each in plain { each == speaker }
+  }
+
+  var meanings = plain
+  for name, speaker in plain { meanings[list_form.escaped(name)] = speaker }
+  meanings
 }
