@@ -75,6 +75,8 @@ fn parse_file<T: Owned>(name: Str, bytes: [u8], parse: fn(Str) -> T fails record
   parse(text) catch e { fail Failure.refused("{name}, line {e.line}: {e.message}") }
 }
 
+fn Output.path_in(self, folder: cli.File) -> Path { "{folder.path()}/{@file}" }
+
 // Returns an output's name as a message gives it.
 fn Output.name_in(self, folder: cli.File) -> Text { "{folder.text().trim_suffix("/")}/{@file}" }
 
@@ -83,7 +85,7 @@ fn read_old_list(folder: cli.File) -> List<old_list.DecidedRow> {
   // A list is never passed over for how it looks. It's accepted only once it has been read in full.
   claim if succeeds { io.read never called or old_list.read returned _ }
 
-  path: Path = "{folder.path()}/{Output.uncertain.file}"
+  path = Output.uncertain.path_in(folder)
   bytes = {
     if io.stat(path)?.kind != :file { return [] }
     io.read(path)
@@ -126,7 +128,7 @@ fn check_inputs_are_safe(options: Options) {
   if options.decisions is some(file) { inputs.push(file) }
   for output in Output.all {
     for input in inputs {
-      is_same = io.is_same_file(input.path(), "{options.out.path()}/{output.file}") catch e {
+      is_same = io.is_same_file(input.path(), output.path_in(options.out)) catch e {
         fail Failure.refused(e.unquoted())
       }
 
@@ -260,7 +262,7 @@ fn run(options: Options, given: naming.Given) {
   warn_of_slips(options.closed, passages, Set.of(empty), day)
 
   rules = turns.Rules {
-    brief: options.brief.micros() * 1000,
+    brief: options.brief.micros() * timing.microsecond,
     murmurs: murmurs.Vocabulary.new(options.murmur),
   }
 
@@ -291,8 +293,7 @@ fn report_error(exit_code: u8, message: Str) -> u8 {
 
 // A refused run changes no file, so a passage that it was meant to close may still be public.
 fn mention_old_transcript(folder: cli.File) {
-  path: Path = "{folder.path()}/{Output.public.file}"
-  is_there = io.exists(path) catch e {
+  is_there = io.exists(Output.public.path_in(folder)) catch e {
     Log.line("turns: couldn't look for an old transcript: {e}")
     return
   }

@@ -4,6 +4,7 @@
 pub type Time = Int where 0 <= it < Int.max_value()
 
 pub const second = 1_000_000_000
+pub const microsecond = second / 1_000_000
 
 // A stretch of the recording. Two spans that only touch don't overlap.
 pub data Span { start: Time, end: Time } where start <= end
