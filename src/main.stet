@@ -6,7 +6,7 @@ import system
 import time
 import zone
 import ./access
-import ./attribution
+import ./attribution { Spoken }
 import ./decisions { Decisions }
 import ./decisions_file
 import ./documents
@@ -58,6 +58,23 @@ table Output | file: Str       | mode: Int? {
   uncertain  | "uncertain.csv" | 0o600
 }
 
+// All that a run is told about an interview, once it has been read and accepted.
+data Interview {
+  words: List<records.Word>,
+  segments: List<records.Segment>,
+  passages: List<records.Passage>,
+  names: naming.Names,
+  decided: Decisions,
+}
+
+// How an interview stands on the day of publication.
+data Edition {
+  day: time.Date,
+  closed: List<records.Passage>,  // the passages that are still closed
+  spoken: List<Spoken>,           // the words, with the decisions applied
+  list: Text,                     // the contents of uncertain.csv
+}
+
 // save is the only way to change a file.
 claim never uses files except [files.read, save]
 claim never uses save except [run]
@@ -73,6 +90,33 @@ fn read_records<T: Owned>(file: cli.File, parse: fn(Str) -> T fails records.Inva
 fn parse_file<T: Owned>(name: Str, bytes: [u8], parse: fn(Str) -> T fails records.Invalid) -> T {
   text = bytes.utf8() else fail Failure.refused("{name}: save this file as UTF-8")
   parse(text) catch e { fail Failure.refused("{name}, line {e.line}: {e.message}") }
+}
+
+// If several inputs are at fault, the order here decides which one is named.
+fn read_interview(options: Options, given: naming.Given) -> Interview {
+  claim if succeeds { are_mostly_short(result.words) }
+
+  words = read_records(options.words, records.read_words)
+  if records.may_be_in_milliseconds(words) {
+    fail Failure.refused(
+      "{options.words.text()}: more than half of these words each last more than 30 seconds, so "
+        + "the file's times may be in milliseconds. Give them in seconds"
+    )
+  }
+
+  segments = read_records(options.speakers, records.read_segments)
+  passages = read_records(options.closed, records.read_passages)
+  names = naming.Names.new(given, segments) catch e { fail Failure.refused(e.message) }
+  decided = match options.decisions {
+    some(file) => read_records(file, text => decisions_file.read(text, words, segments, names))
+    none => Decisions()
+  }
+
+  Interview { words, segments, passages, names, decided }
+}
+
+spec fn are_mostly_short(words: [records.Word]) -> Bool {
+  2 * words.count(word => word.span.length() > 30 * timing.second) <= words.size
 }
 
 fn Output.path_in(self, folder: cli.File) -> Path { "{folder.path()}/{@file}" }
@@ -139,6 +183,15 @@ fn check_inputs_are_safe(options: Options) {
   }
 }
 
+fn check_none_is_empty(file: cli.File, empty: [records.Passage]) {
+  if empty.first() is some(passage) {
+    fail Failure.refused(
+      "{file.text()}, line {passage.line}: this passage holds no words, so check its times, or "
+        + "give --allow-empty if it's a song or a silence"
+    )
+  }
+}
+
 fn save(options: Options, decided: Decisions, contents: fn(Output) -> Text) {
   // The folder's list is checked before any file is replaced.
   claim before io.Folder.save(_, _, _, _, _) {
@@ -190,6 +243,53 @@ fn warn_of_slips(
   }
 }
 
+fn Edition.new(interview: Interview, take by_overlap: List<Spoken>, day: time.Date) -> Edition {
+  proved require interview.names.are_for(interview.segments)
+
+  // The words are the same, so whatever was checked of their times still holds.
+  claim result.spoken.map(each => each.word) == (old by_overlap).map(each => each.word)
+
+  closed = access.closed_on(interview.passages, day)
+  spellings = Spellings.new(interview.segments, interview.names)
+
+  // The list gives the overlap's answers, which the decisions overwrite. Making it first saves a
+  // copy of every word.
+  list = documents.uncertain_list(by_overlap, interview.decided, closed, interview.names, spellings)
+  Edition { day, closed, spoken: decisions.apply(by_overlap, interview.decided), list }
+}
+
+fn write_documents(options: Options, interview: Interview, edition: Edition) {
+  proved require attribution.are_in_order(edition.spoken)
+
+  Interview { passages, names, decided, .. } = interview
+  Edition { day, closed, spoken, list } = edition
+  rules = turns.Rules {
+    brief: options.brief.micros() * timing.microsecond,
+    murmurs: murmurs.Vocabulary.new(options.murmur),
+  }
+
+  save(options, decided, output => match output {
+    :public => documents.public(access.public_blocks(spoken, passages, day, rules), day, names)
+    :archival => documents.archival(turns.assemble(spoken, rules), closed, day, names)
+    :uncertain => list
+  }) catch io.Error(e) {
+    fail Failure.write_failed("{e.unquoted()}, so the output may be incomplete or out of date")
+  }
+}
+
+fn print_summary(options: Options, interview: Interview, edition: Edition) {
+  uncertain = edition.spoken.count(each => each.voice is not :certain(_))
+  named = interview.decided.count((_, decision) => decision is :speaker(_))
+  decided_part = if options.decisions is none { "" } else { "{named.with_commas()} decided, " }
+  hidden = interview.words.count(word => access.is_hidden(word.span, edition.closed))
+  io.write_stdout(
+    "{interview.words.size.with_noun("word")}: {uncertain.with_commas()} uncertain, {decided_part}"
+      + "{hidden.with_commas()} closed as of {edition.day}\n"
+  ) catch e {
+    fail Failure.write_failed("the files were written, but the summary wasn't: {e.unquoted()}")
+  }
+}
+
 fn run(options: Options, given: naming.Given) {
   // Nothing is written until all the inputs have been accepted and none is in harm's way.
   claim before save(_, _, _) {
@@ -227,63 +327,19 @@ fn run(options: Options, given: naming.Given) {
     2 * spoken.count(each => each.word.span.length() > 30 * timing.second) <= spoken.size
   }
 
-  words = read_records(options.words, records.read_words)
-  if records.may_be_in_milliseconds(words) {
-    fail Failure.refused(
-      "{options.words.text()}: more than half of these words each last more than 30 seconds, so "
-        + "the file's times may be in milliseconds. Give them in seconds"
-    )
-  }
-
-  segments = read_records(options.speakers, records.read_segments)
-  passages = read_records(options.closed, records.read_passages)
-  names = naming.Names.new(given, segments) catch e { fail Failure.refused(e.message) }
-  decided = match options.decisions {
-    some(file) => read_records(file, text => decisions_file.read(text, words, segments, names))
-    none => Decisions()
-  }
-
+  interview = read_interview(options, given)
   check_inputs_are_safe(options)
-  check_no_decision_is_lost(options.out, decided)
+  check_no_decision_is_lost(options.out, interview.decided)
   day = options.as_of else today()
-  closed = access.closed_on(passages, day)
-  by_overlap = attribution.attribute(words, segments)
-  spellings = Spellings.new(segments, names)
-  list = documents.uncertain_list(by_overlap, decided, closed, names, spellings)
-  spoken = decisions.apply(by_overlap, decided)
-  empty = access.empty_on(passages, spoken, day)
-  if not options.allow_empty and empty.first() is some(passage) {
-    fail Failure.refused(
-      "{options.closed.text()}, line {passage.line}: this passage holds no words, so check its "
-        + "times, or give --allow-empty if it's a song or a silence"
-    )
-  }
+  by_overlap = attribution.attribute(interview.words, interview.segments)
+  empty = access.empty_on(interview.passages, by_overlap, day)
+  if not options.allow_empty { check_none_is_empty(options.closed, empty) }
 
-  warn_of_slips(options.closed, passages, Set.of(empty), day)
-
-  rules = turns.Rules {
-    brief: options.brief.micros() * timing.microsecond,
-    murmurs: murmurs.Vocabulary.new(options.murmur),
-  }
-
-  save(options, decided, output => match output {
-    :public => documents.public(access.public_blocks(spoken, passages, day, rules), day, names)
-    :archival => documents.archival(turns.assemble(spoken, rules), closed, day, names)
-    :uncertain => list
-  }) catch io.Error(e) {
-    fail Failure.write_failed("{e.unquoted()}, so the output may be incomplete or out of date")
-  }
-
-  uncertain = spoken.count(each => each.voice is not :certain(_))
-  named = decided.count((_, decision) => decision is :speaker(_))
-  decided_part = if options.decisions is none { "" } else { "{named.with_commas()} decided, " }
-  hidden = words.count(word => access.is_hidden(word.span, closed))
-  io.write_stdout(
-    "{words.size.with_noun("word")}: {uncertain.with_commas()} uncertain, {decided_part}"
-      + "{hidden.with_commas()} closed as of {day}\n"
-  ) catch e {
-    fail Failure.write_failed("the files were written, but the summary wasn't: {e.unquoted()}")
-  }
+  warn_of_slips(options.closed, interview.passages, Set.of(empty), day)
+  edition = Edition.new(interview, by_overlap, day)
+  prove are_mostly_short(edition.spoken.map(each => each.word))
+  write_documents(options, interview, edition)
+  print_summary(options, interview, edition)
 }
 
 // Prints the message on standard error, with any control characters escaped, and returns the code.
