@@ -1,6 +1,9 @@
-// Recognizes the sounds and small words with which a listener shows that they're listening.
+// Recognizes murmurs, the sounds and small words with which a listener shows that they're
+// listening. It also recognizes questions, since a murmur that follows one is an answer.
 import unicode
 
+// Each word in these lists is a murmur by itself. So "i", "see" and "my" are three, which are here
+// for "I see" and "oh my".
 const english = "ah aha alright exactly goodness gosh hm huh mhm mm mm-hm oh ok okay really right "
   + "sure uh uh-huh um wow ya yeah yep yes yup i see my laughs laughter"
 
@@ -46,26 +49,37 @@ fn key(word: Str) -> Text {
   kept
 }
 
-// Drops spaces, punctuation and symbols, with any invisible characters right after them, such as
-// those inside an emoji or the one that follows the end of a right-to-left sentence.
+// Drops signs, with any invisible characters right after them.
 fn without_signs(text: Str) -> Text {
-  var kept = "", is_sign = false
+  var kept = "", follows_sign = false
   for char in text.chars {
-    // Most characters are plain letters, and looking those up is slow.
-    is_sign = char is not 'a'..='z' | 'A'..='Z'
-      and (char.is_space()
-        or unicode.is_punctuation_or_symbol(char)
-        or (is_sign and unicode.is_default_ignorable(char)))
-    if not is_sign { kept.push_char(char) }
+    is_dropped = if follows_sign { goes_with_sign(char) } else { is_sign(char) }
+    if not is_dropped { kept.push_char(char) }
+    follows_sign = is_dropped
   }
 
   kept
 }
 
+// A sign is a space, a punctuation mark or a symbol.
+fn is_sign(char: Char) -> Bool {
+  // Most characters are plain letters, and looking those up is slow.
+  if char is 'a'..='z' | 'A'..='Z' { return false }
+  char.is_space() or unicode.is_punctuation_or_symbol(char)
+}
+
+// After a sign, an invisible character belongs to that sign and not to a word. Emoji have them
+// inside, and one may follow the end of a right-to-left sentence.
+fn goes_with_sign(char: Char) -> Bool { is_sign(char) or unicode.is_default_ignorable(char) }
+
 // A letter may have accents. With a vowel sign it's a syllable, which makes a new word if repeated.
 fn is_letter(grapheme: Str) -> Bool {
-  grapheme.char_list().all(char => unicode.is_letter(char) or char is '\u{300}'..='\u{36f}')
+  grapheme.char_list().all(char => unicode.is_letter(char) or is_accent(char))
 }
+
+// This is Unicode's block of Combining Diacritical Marks. A test for any mark would take in vowel
+// signs too.
+fn is_accent(char: Char) -> Bool { char is '\u{300}'..='\u{36f}' }
 
 // Says whether a record ends a question. A tag, as in "It was cold, eh?", only invites a murmur.
 pub fn asks_for_answer(text: Str) -> Bool {
@@ -73,6 +87,12 @@ pub fn asks_for_answer(text: Str) -> Bool {
   (question, after) =
     unicode.split_suffix_where(text, char => char is not '?' | '\u{ff1f}' | '\u{61f}')
   if question.is_empty() { return false }
+
+  // The mark may be followed by a closing quote, but not by more words.
+  for char in after.chars {
+    if not goes_with_sign(char) { return false }
+  }
+
   last_word = part_keys(question).last() else ""
-  without_signs("?{after}").is_empty() and last_word is not "eh" | "hein" | "know" | "right"
+  last_word is not "eh" | "hein" | "know" | "right"
 }
