@@ -107,21 +107,11 @@ spec fn are_gathered(speakers: [Speaker], segments: [Segment]) -> Bool {
 }
 
 fn voice_at(speakers: [Speaker], word: Span) -> Voice {
-  // A word is certain only if its speaker overlaps it, and by more than anyone else does.
-  claim if result is :certain(name) {
-    any winner in 0..speakers.size {
-      speakers[winner].name == name and wins(speakers, winner, word)
-    }
-  }
+  proved require are_by_name(speakers)
 
-  // And it's never uncertain if there is such a speaker.
-  claim every index in 0..speakers.size {
-    if wins(speakers, index, word) { result is :certain(name) and name == speakers[index].name }
-  }
-
-  // It names all who fit best, and nobody else.
+  // It names all who fit best and nobody else, and it's certain just when that's one speaker.
   claim names_unbeaten(result, speakers, word)
-  claim if are_by_name(speakers) { is_well_formed(result) }
+  claim is_well_formed(result)
 
   shares = speakers.map(speaker => speaker.timeline.share_of(word))
   best = leaders(shares)
@@ -155,14 +145,6 @@ spec fn is_unbeaten(speakers: [Speaker], index: Int, word: Span) -> Bool {
   0 <= index < speakers.size
     and share(speakers[index], word) > 0
     and every other in speakers { share(other, word) <= share(speakers[index], word) }
-}
-
-spec fn wins(speakers: [Speaker], winner: Int, word: Span) -> Bool {
-  0 <= winner < speakers.size
-    and share(speakers[winner], word) > 0
-    and every other in 0..speakers.size {
-      other == winner or share(speakers[other], word) < share(speakers[winner], word)
-    }
 }
 
 // Returns the positions of the largest share, unless that's 0.

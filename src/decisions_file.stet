@@ -40,9 +40,7 @@ pub fn read(text: Str, words: [Word], segments: [Segment], names: Names) -> Deci
 spec fn are_known(decided: Decisions, words: [Word], segments: [Segment]) -> Bool {
   every line, decision in decided {
     (any word in words { word.line == line })
-      and if decision is :speaker(name) {
-        any segment in segments { segment.speaker == name }
-      }
+      and if decision is :speaker(name) { naming.is_speaker(name, segments) }
   }
 }
 
