@@ -67,12 +67,15 @@ data Interview {
   decided: Decisions,
 }
 
-// How an interview stands on the day of publication.
+// All that the three files and the summary are made from, as of the day of publication.
 data Edition {
   day: time.Date,
+  passages: List<records.Passage>,
   closed: List<records.Passage>,  // the passages that are still closed
   spoken: List<Spoken>,           // the words, with the decisions applied
-  list: Text,                     // the contents of uncertain.csv
+  names: naming.Names,
+  decided: Decisions,
+  list: Text,  // the contents of uncertain.csv
 }
 
 // save is the only way to change a file.
@@ -94,7 +97,7 @@ fn parse_file<T: Owned>(name: Str, bytes: [u8], parse: fn(Str) -> T fails record
 
 // If several inputs are at fault, the order here decides which one is named.
 fn read_interview(options: Options, given: naming.Given) -> Interview {
-  claim if succeeds { are_mostly_short(result.words) }
+  claim if succeeds { at_most_half_are_long(result.words) }
 
   words = read_records(options.words, records.read_words)
   if records.may_be_in_milliseconds(words) {
@@ -115,7 +118,7 @@ fn read_interview(options: Options, given: naming.Given) -> Interview {
   Interview { words, segments, passages, names, decided }
 }
 
-spec fn are_mostly_short(words: [records.Word]) -> Bool {
+spec fn at_most_half_are_long(words: [records.Word]) -> Bool {
   2 * words.count(word => word.span.length() > 30 * timing.second) <= words.size
 }
 
@@ -243,26 +246,32 @@ fn warn_of_slips(
   }
 }
 
-fn Edition.new(interview: Interview, take by_overlap: List<Spoken>, day: time.Date) -> Edition {
+// Takes the interview, so that its words and speaker records are freed before the turns are made.
+fn Edition.new(
+  take interview: Interview,
+  take by_overlap: List<Spoken>,
+  day: time.Date,
+) -> Edition {
   proved require interview.names.are_for(interview.segments)
 
   // The words are the same, so whatever was checked of their times still holds.
   claim result.spoken.map(each => each.word) == (old by_overlap).map(each => each.word)
 
-  closed = access.closed_on(interview.passages, day)
-  spellings = Spellings.new(interview.segments, interview.names)
+  Interview { segments, passages, names, decided, .. } = take interview
+  closed = access.closed_on(passages, day)
+  spellings = Spellings.new(segments, names)
 
   // The list gives the overlap's answers, which the decisions overwrite. Making it first saves a
   // copy of every word.
-  list = documents.uncertain_list(by_overlap, interview.decided, closed, interview.names, spellings)
-  Edition { day, closed, spoken: decisions.apply(by_overlap, interview.decided), list }
+  list = documents.uncertain_list(by_overlap, decided, closed, names, spellings)
+  spoken = decisions.apply(by_overlap, decided)
+  Edition { day, passages, closed, spoken, names, decided, list }
 }
 
-fn write_documents(options: Options, interview: Interview, edition: Edition) {
+fn write_documents(options: Options, edition: Edition) {
   proved require attribution.are_in_order(edition.spoken)
 
-  Interview { passages, names, decided, .. } = interview
-  Edition { day, closed, spoken, list } = edition
+  Edition { day, passages, closed, spoken, names, decided, list } = edition
   rules = turns.Rules {
     brief: options.brief.micros() * timing.microsecond,
     murmurs: murmurs.Vocabulary.new(options.murmur),
@@ -277,13 +286,13 @@ fn write_documents(options: Options, interview: Interview, edition: Edition) {
   }
 }
 
-fn print_summary(options: Options, interview: Interview, edition: Edition) {
+fn print_summary(options: Options, edition: Edition) {
   uncertain = edition.spoken.count(each => each.voice is not :certain(_))
-  named = interview.decided.count((_, decision) => decision is :speaker(_))
+  named = edition.decided.count((_, decision) => decision is :speaker(_))
   decided_part = if options.decisions is none { "" } else { "{named.with_commas()} decided, " }
-  hidden = interview.words.count(word => access.is_hidden(word.span, edition.closed))
+  hidden = edition.spoken.count(each => access.is_hidden(each.word.span, edition.closed))
   io.write_stdout(
-    "{interview.words.size.with_noun("word")}: {uncertain.with_commas()} uncertain, {decided_part}"
+    "{edition.spoken.size.with_noun("word")}: {uncertain.with_commas()} uncertain, {decided_part}"
       + "{hidden.with_commas()} closed as of {edition.day}\n"
   ) catch e {
     fail Failure.write_failed("the files were written, but the summary wasn't: {e.unquoted()}")
@@ -337,9 +346,9 @@ fn run(options: Options, given: naming.Given) {
 
   warn_of_slips(options.closed, interview.passages, Set.of(empty), day)
   edition = Edition.new(interview, by_overlap, day)
-  prove are_mostly_short(edition.spoken.map(each => each.word))
-  write_documents(options, interview, edition)
-  print_summary(options, interview, edition)
+  prove at_most_half_are_long(edition.spoken.map(each => each.word))
+  write_documents(options, edition)
+  print_summary(options, edition)
 }
 
 // Prints the message on standard error, with any control characters escaped, and returns the code.
